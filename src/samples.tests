@@ -1,7 +1,9 @@
 // Small hand-made cases for the other tests.
-import ./agenda { clause_count }
+import arrays
+import ./agenda { BillId, Clause, Draft, blank_draft, clause_count }
 import ./chamber { Chamber }
 import ./faction { Faction, Seats }
+import ./passage { Session }
 
 // They like every clause, and as long as they're never outvoted they have no mood.
 fn easygoing(name: Str, seats: Seats) -> Faction {
@@ -17,4 +19,17 @@ pub fn easygoing_chamber() -> Chamber {
     easygoing("Bards", 15),
     easygoing("Monks", 10),
   ]
+}
+
+// Every clause costs 2 and scores 4 when it's lean.
+pub fn easygoing_session(budget: Size = 99) -> Session {
+  clause = Clause { title: "Ferries", price: 2, worth: 4 }
+  Session { chamber: easygoing_chamber(), clauses: arrays.filled_by(_ => clause), budget }
+}
+
+// Puts the first clauses in these bills, and leaves the rest on the shelf.
+pub fn lean_draft(bills: [BillId]) -> Draft {
+  var draft = blank_draft
+  for id, bill in bills { draft[id].bill = bill }
+  draft
 }

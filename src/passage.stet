@@ -1,0 +1,212 @@
+// Takes a draft's three bills through the chamber, and works out what becomes law.
+import ./agenda { BillId, Clause, ClauseId, Draft, bill_count, clause_count }
+import ./chamber { Ballots, Chamber, Division, divide, faction_count }
+import ./faction { Bill, History, Standing }
+
+part proofs/passage
+
+pub type Clauses = [Clause; clause_count]
+
+pub data Session { chamber: Chamber, clauses: Clauses, budget: Size }
+
+// The vote on one bill.
+pub data Reading {
+  bill: Bill,
+  cost: Size,                           // What it spends if it passes.
+  histories: [History; faction_count],  // What each faction remembered as it voted.
+  ballots: Ballots,
+  division: Division,
+}
+
+pub fn Reading.passed(self) -> Bool { @division.passed() }
+
+pub data Outcome {
+  readings: [Reading; bill_count],
+  is_law: [Bool; clause_count],  // Whether each clause takes effect.
+  spent: Size,
+  score: Size,
+}
+
+// What the bills that have passed so far add up to.
+data StatuteBook {
+  is_law: [Bool; clause_count] = [false; clause_count],
+  spent: Size = 0,
+  histories: [History; faction_count] = [History {}; faction_count],
+}
+
+pub fn hold_votes(session: Session, draft: Draft) -> Outcome {
+  // A clause takes effect only if its bill passed, and what it needs took effect in an earlier one.
+  claim every id in 0..clause_count {
+    if result.is_law[id] { is_cleared(session, draft, result, id) }
+  }
+
+  // Nothing else stops it but a lack of money.
+  claim every id in 0..clause_count {
+    if is_cleared(session, draft, result, id) and not result.is_law[id] {
+      result.spent + cost_of(session, draft, id) > session.budget
+    }
+  }
+
+  // The laws are all paid for, within the budget, and nothing else is.
+  claim result.spent == cost_of_laws(session, draft, result.is_law) <= session.budget
+
+  // Each law scores once, and nothing else does.
+  claim result.score == points_of_laws(session, draft, result.is_law)
+
+  // Each faction votes on the bill as it was drafted, and remembers just those that passed before.
+  claim every at, reading in result.readings {
+    every id in 0..clause_count {
+      (reading.bill[id] is :absent) == (draft[id].bill != some(at))
+        and (reading.bill[id] is not :live(_) or reading.bill[id] == :live(draft[id].funding))
+    }
+  }
+
+  claim every at, reading in result.readings {
+    every id in 0..faction_count {
+      reading.histories[id].ayes
+          == result.readings[..at].count(past => past.passed() and past.ballots[id].is_aye())
+        and reading.histories[id].noes
+          == result.readings[..at].count(past => past.passed() and not past.ballots[id].is_aye())
+    }
+  }
+
+  claim every reading in result.readings { is_fair_vote(session.chamber, reading) }
+
+  var book = StatuteBook {}
+  first = book.consider(session, draft, 0)
+  second = book.consider(session, draft, 1)
+  third = book.consider(session, draft, 2)
+  Outcome {
+    readings: [first, second, third],
+    is_law: book.is_law,
+    spent: book.spent,
+    score: book.score(session, draft),
+  }
+}
+
+// Puts one bill to the vote, and enters it in the book if it passes.
+fn StatuteBook.consider(edit self, session: Session, draft: Draft, bill_id: BillId) -> Reading {
+  require @spent <= session.budget
+  proved require @spent == cost_of_laws(session, draft, @is_law)
+  proved require every id in 0..clause_count { not @is_law[id] or draft[id].bill != some(bill_id) }
+
+  claim every id in 0..clause_count {
+    stands_rightly(old self, session, draft, bill_id, id, result.bill[id], result.cost)
+  }
+
+  claim result.cost == cost_of_bill(session, draft, result.bill)
+  claim result.histories == old @histories and is_fair_vote(session.chamber, result)
+  claim if result.passed() { is_enacted(old self, result, self) } else { self == old self }
+  claim @spent == cost_of_laws(session, draft, @is_law) <= session.budget
+
+  (bill, cost) = @draw_up(session, draft, bill_id)
+  ballots = poll(session.chamber, bill, @histories)
+  reading = Reading {
+    bill,
+    cost,
+    histories: @histories,
+    ballots,
+    division: divide(session.chamber, ballots),
+  }
+
+  if reading.passed() {
+    @enact(reading)
+    proof costs_add_up(session, draft, old @is_law, bill, @is_law)
+  }
+
+  reading
+}
+
+// Returns how each clause stands in a bill, and the bill's cost. Money goes to clauses in order.
+fn StatuteBook.draw_up(self, session: Session, draft: Draft, bill_id: BillId) -> (Bill, Size) {
+  require @spent <= session.budget
+
+  claim every id in 0..clause_count {
+    stands_rightly(self, session, draft, bill_id, id, result.0[id], result.1)
+  }
+
+  claim result.1 == cost_of_bill(session, draft, result.0)
+  claim @spent + result.1 <= session.budget
+
+  var bill: Bill = [:absent; clause_count], total: Size = 0
+  for id, clause in session.clauses {
+    invariant every done in 0..id {
+      stands_rightly(self, session, draft, bill_id, done, bill[done], total)
+    }
+
+    invariant every later in id..clause_count { bill[later] is :absent }
+    invariant total == cost_of_bill(session, draft, bill) and @spent + total <= session.budget
+
+    if draft[id].bill != some(bill_id) { continue }
+
+    cost = clause.cost(draft[id].funding)
+    if clause.needs is some(needed) and not @is_law[needed] {
+      bill[id] = :blocked
+    } else if @spent + total + cost > session.budget {
+      bill[id] = :unpaid
+    } else {
+      bill[id] = :live(draft[id].funding)
+      total += cost
+    }
+  }
+
+  (bill, total)
+}
+
+fn poll(chamber: Chamber, bill: Bill, histories: [History; faction_count]) -> Ballots {
+  claim every id in 0..faction_count { result[id] == chamber[id].vote(bill, histories[id]) }
+
+  var ballots: Ballots = [:empty_bill; faction_count]
+  for id, bloc in chamber { ballots[id] = bloc.vote(bill, histories[id]) }
+  ballots
+}
+
+fn StatuteBook.enact(edit self, reading: Reading) {
+  claim is_enacted(old self, reading, self)
+
+  @spent += reading.cost
+  for id, standing in reading.bill {
+    if standing is :live(_) { @is_law[id] = true }
+  }
+
+  for id, ballot in reading.ballots {
+    if ballot.is_aye() { @histories[id].ayes += 1 } else { @histories[id].noes += 1 }
+  }
+}
+
+fn StatuteBook.score(self, session: Session, draft: Draft) -> Size {
+  claim result == points_of_laws(session, draft, @is_law)
+
+  var score: Size = 0
+  for id, clause in session.clauses {
+    if @is_law[id] { score += clause.points(draft[id].funding) }
+  }
+
+  score
+}
+
+spec fn is_cleared(session: Session, draft: Draft, outcome: Outcome, id: ClauseId) -> Bool {
+  own_bill = draft[id].bill else return false
+  if not outcome.readings[own_bill].passed() { return false }
+  needed = session.clauses[id].needs else return true
+  outcome.is_law[needed] and draft[needed].bill is some(earlier) and earlier < own_bill
+}
+
+spec fn is_fair_vote(chamber: Chamber, reading: Reading) -> Bool {
+  reading.division == divide(chamber, reading.ballots) and every id in 0..faction_count {
+    reading.ballots[id] == chamber[id].vote(reading.bill, reading.histories[id])
+  }
+}
+
+spec fn cost_of(session: Session, draft: Draft, id: ClauseId) -> Int {
+  session.clauses[id].cost(draft[id].funding)
+}
+
+spec fn cost_of_laws(session: Session, draft: Draft, is_law: [Bool; clause_count]) -> Int {
+  range_list(0, clause_count).sum(id => if is_law[id] { cost_of(session, draft, id) } else { 0 })
+}
+
+spec fn points_of_laws(session: Session, draft: Draft, is_law: [Bool; clause_count]) -> Int {
+  range_list(0, clause_count)
+    .sum(id => if is_law[id] { session.clauses[id].points(draft[id].funding) } else { 0 })
+}
