@@ -1,0 +1,122 @@
+// Invents sessions. Each is built around a plan, which is a draft that keeps all nine promises.
+import arrays
+import random { Rng }
+import ./agenda { BillId, Clause, ClauseId, Draft, Funding, Placement, clause_count }
+import ./chamber { Chamber, faction_count }
+import ./faction { Faction, Seats, Stance, Temper, Weight }
+import ./names
+import ./passage { Clauses, Session, hold_votes }
+import ./puzzle { Puzzle }
+
+const dependency_count = 3
+
+// How far below the plan's score the target is. A plan is usually within a few points of the best
+// draft, so without this some sessions would have only a handful of wins.
+const leeway = 2
+
+// Each has 99 seats, and no faction that's near a majority.
+const seatings: [[Seats; faction_count]; 6] = [
+  [31, 23, 19, 15, 11],
+  [34, 22, 17, 14, 12],
+  [28, 26, 20, 14, 11],
+  [27, 22, 20, 17, 13],
+  [30, 25, 18, 16, 10],
+  [29, 24, 22, 15, 9],
+]
+
+// How the factions feel about each clause, before the rows and each row's feelings are shuffled.
+const receptions: [[Stance; faction_count]; clause_count] = [
+  // Sweeteners.
+  weights([2, 1, 1, 0, -1]),
+  weights([2, 1, 0, 0, 0]),
+  // Clauses that need help.
+  weights([2, 1, 0, -1, -2]),
+  weights([2, 0, 0, -1, -1]),
+  weights([1, 1, 0, -1, -2]),
+  // Deal breakers.
+  [:deal_breaker, :weighs(2), :weighs(1), :weighs(0), :weighs(-1)],
+  [:deal_breaker, :weighs(2), :weighs(0), :weighs(0), :weighs(-1)],
+  [:deal_breaker, :weighs(1), :weighs(1), :weighs(0), :weighs(-1)],
+  [:deal_breaker, :weighs(1), :weighs(0), :weighs(0), :weighs(-1)],
+]
+
+fn weights(row: [Weight; faction_count]) -> [Stance; faction_count] {
+  arrays.map(row, weight => Stance.weighs(weight))
+}
+
+// The same number always gives the same puzzle.
+pub fn deal(number: u32) -> Puzzle {
+  var rng = random.new(number)
+  loop {
+    if attempt(edit rng) is some(puzzle) { return puzzle }
+  }
+}
+
+// Returns none if the chamber that was drawn doesn't go along with the plan.
+fn attempt(edit rng: Rng) -> Puzzle? {
+  plan = draw_plan(edit rng)
+  clauses = draw_clauses(edit rng, plan)
+  var budget: Size = 0
+  for id, clause in clauses { budget += clause.cost(plan[id].funding) }
+
+  session = Session { chamber: draw_chamber(edit rng), clauses, budget }
+  outcome = hold_votes(session, plan)
+  if outcome.is_law.has(false) { return none }
+  Puzzle.checked(session, outcome.score - leeway, plan)
+}
+
+fn draw_plan(edit rng: Rng) -> Draft {
+  var bills: [BillId; clause_count] = [0, 0, 1, 1, 2, 2, rng.below(3), rng.below(3), rng.below(3)]
+  var fundings: [Funding; clause_count] = [
+    :lean,
+    :lean,
+    :lean,
+    :lean,
+    :fair,
+    :fair,
+    :fair,
+    :lavish,
+    :lavish,
+  ]
+  rng.shuffle(edit bills)
+  rng.shuffle(edit fundings)
+  arrays.filled_by(id => Placement { bill: bills[id], funding: fundings[id] })
+}
+
+fn draw_clauses(edit rng: Rng, plan: Draft) -> Clauses {
+  var clauses: Clauses = arrays.filled_by(id => Clause {
+    title: pick(edit rng, names.clause_titles[id]),
+    price: rng.between(1, 3),
+    worth: rng.between(3, 6),
+  })
+
+  ids = List.filled_by(clause_count, id => ClauseId(id))
+  latecomers = ids.filter(id => plan[id].bill != some(0))
+  for id in rng.sample(latecomers, dependency_count) {
+    clauses[id].needs = pick(edit rng, ids.filter(other => is_earlier(plan[other], plan[id])))
+  }
+
+  clauses
+}
+
+fn is_earlier(first: Placement, second: Placement) -> Bool {
+  first.bill is some(early) and second.bill is some(late) and early < late
+}
+
+fn draw_chamber(edit rng: Rng) -> Chamber {
+  var stances = copy receptions
+  rng.shuffle(edit stances)
+  for edit row in stances { rng.shuffle(edit row) }
+
+  seats = pick(edit rng, seatings)
+  badges = rng.sample(names.faction_names, faction_count)
+  tempers = rng.sample(Temper.all, faction_count)
+  arrays.filled_by(id => Faction {
+    name: badges[id],
+    seats: seats[id],
+    temper: tempers[id],
+    stances: arrays.map(stances, row => row[id]),
+  })
+}
+
+fn pick<T: Copy>(edit rng: Rng, choices: [T]) -> T { choices[rng.below(choices.size)] }
