@@ -7,6 +7,7 @@ import ./clause_table
 import ./look
 import ./passage { Outcome }
 import ./puzzle { majority_count }
+import ./vote_table
 
 const min_columns = 80
 const min_rows = 24
@@ -22,7 +23,7 @@ pub fn show(edit app: App) {
 
     outcome = app.outcome()
     title_bar(app, outcome)
-    drafting_screen(app, outcome)
+    drafting_screen(app, outcome, columns)
     drafting_keys(edit app)
   })
 
@@ -39,8 +40,10 @@ fn title_bar(app: App, outcome: Outcome) {
   })
 }
 
-fn drafting_screen(app: App, outcome: Outcome) {
+fn drafting_screen(app: App, outcome: Outcome, columns: Size) {
   clause_table.show(app, outcome)
+  ui.separator()
+  vote_table.show(app.puzzle.session, outcome, app.bill, columns)
   ui.spacer()
   key_line([("arrows", "move"), ("1 2 3", "bill"), ("0", "shelve"), ("+ -", "fund"), ("q", "quit")])
 }

@@ -45,3 +45,14 @@ test "a small window says what it needs, and takes no moves" {
 test "a screen of any size can be drawn" (columns: u8, rows: u8) {
   _ = play("1", size: (Int(columns), Int(rows)))
 }
+
+test "the preferences, the votes and their reasons follow each key" {
+  expect shows("", "Bill I is empty")
+  expect shows("jjj3", "Dentists · · [ $ ] 2 3 +1 -1 +1 veto · law")
+  expect shows("jjj3++", "Dentists · · [$$$] 6 5 +3 -3 +3 veto · law")
+  expect shows(
+    "jjj3++",
+    each("✓+3 Dentists +3", "✗-3 Dentists -3", "veto won't stand for Dentists"),
+  )
+  expect shows("jjj3++", "Score 5/42 Majorities 1/3 Spent 6/40")
+}
