@@ -4,6 +4,7 @@ import extra/tui { Key, Style }
 import ./agenda { bill_count }
 import ./app { App }
 import ./clause_table
+import ./fate
 import ./look
 import ./passage { Outcome }
 import ./puzzle { majority_count }
@@ -45,6 +46,8 @@ fn drafting_screen(app: App, outcome: Outcome, columns: Size) {
   ui.separator()
   vote_table.show(app.puzzle.session, outcome, app.bill, columns)
   ui.spacer()
+  note = fate.explain(app.puzzle.session, app.draft, outcome, app.clause)
+  ui.label(" {note}", style: fate.fate_of(app.draft, outcome, app.clause).style)
   key_line([("arrows", "move"), ("1 2 3", "bill"), ("0", "shelve"), ("+ -", "fund"), ("q", "quit")])
 }
 

@@ -56,3 +56,10 @@ test "the preferences, the votes and their reasons follow each key" {
   )
   expect shows("jjj3++", "Score 5/42 Majorities 1/3 Spent 6/40")
 }
+
+test "a line explains the fate of the clause under the cursor" {
+  expect shows("", "Apiaries (lean): in no bill yet.")
+  expect shows("1", "Apiaries (lean): its bill has no majority.")
+  expect shows("jjj3++", "Dentists (lavish): takes effect, costs 6 and scores 5.")
+  expect shows("jjjj2", "Eel Farms (lean): has no effect. An earlier bill must enact Foghorns.")
+}
