@@ -1,8 +1,8 @@
 // The game in progress, and what the player can do to it.
-import ./agenda { BillId, ClauseId, Draft, Funding, Placement, blank_draft }
+import ./agenda { BillId, ClauseId, Draft, Funding, Placement, blank_draft, clause_count }
 import ./generator
 import ./passage { Outcome, hold_votes }
-import ./puzzle { Puzzle }
+import ./puzzle { Puzzle, is_win }
 
 pub type App {
   pub readonly number: u32,
@@ -11,6 +11,9 @@ pub type App {
   // The cursor's row and column.
   pub readonly clause: ClauseId = 0,
   pub readonly bill: BillId = 0,
+  // The clauses whose place in the solution the player has seen. Undoing doesn't unsee them.
+  advised: [Bool; clause_count] = [false; clause_count],
+  earlier_drafts: List<Draft> = [],
 }
 
 pub fn App.new(number: u32) -> App { App { number, puzzle: generator.deal(number) } }
@@ -45,4 +48,37 @@ pub fn App.fund_less(edit self) {
 
 fn App.fund(edit self, funding: Funding) { @place(Placement { ..@draft[@clause], funding }) }
 
-fn App.place(edit self, placement: Placement) { @draft[@clause] = placement }
+// Places and funds the clause under the cursor as the solution does.
+pub fn App.ask_clerk(edit self) {
+  claim @draft[@clause] == @puzzle.solution[@clause]
+
+  @advised[@clause] = true
+  advice = @puzzle.solution[@clause]
+  if advice.bill is some(bill) { @bill = bill }
+  @place(advice)
+}
+
+pub fn App.show_solution(edit self) {
+  // The player is shown a win in the very session that they were playing.
+  claim @puzzle == old @puzzle and is_win(hold_votes(@puzzle.session, @draft), @puzzle.target)
+
+  @advised = [true; clause_count]
+  @redraft(@puzzle.solution)
+}
+
+pub fn App.advice_count(self) -> Size { @advised.count(is_advised => is_advised) }
+
+pub fn App.undo(edit self) {
+  if @earlier_drafts.pop() is some(draft) { @draft = draft }
+}
+
+fn App.place(edit self, placement: Placement) {
+  var draft = copy @draft
+  draft[@clause] = placement
+  @redraft(draft)
+}
+
+fn App.redraft(edit self, draft: Draft) {
+  if draft != @draft { @earlier_drafts.push(@draft) }
+  @draft = draft
+}

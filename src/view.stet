@@ -48,7 +48,15 @@ fn drafting_screen(app: App, outcome: Outcome, columns: Size) {
   ui.spacer()
   note = fate.explain(app.puzzle.session, app.draft, outcome, app.clause)
   ui.label(" {note}", style: fate.fate_of(app.draft, outcome, app.clause).style)
-  key_line([("arrows", "move"), ("1 2 3", "bill"), ("0", "shelve"), ("+ -", "fund"), ("q", "quit")])
+  key_line([
+    ("arrows", "move"),
+    ("1 2 3", "bill"),
+    ("0", "shelve"),
+    ("+ -", "fund"),
+    ("u", "undo"),
+    ("c", "clue"),
+    ("q", "quit"),
+  ])
 }
 
 fn drafting_keys(edit app: App) {
@@ -63,6 +71,9 @@ fn drafting_keys(edit app: App) {
   if is_either(:backspace, '0') { app.shelve() }
   if is_either(:char('+'), '=') { app.fund_more() }
   if is_either(:char('-'), '_') { app.fund_less() }
+  if ui.is_pressed(:char('u')) { app.undo() }
+  if ui.is_pressed(:char('c')) { app.ask_clerk() }
+  if ui.is_pressed(:char('S')) { app.show_solution() }
 }
 
 fn is_either(key: Key, alternative: Char) -> Bool {

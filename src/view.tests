@@ -63,3 +63,25 @@ test "a line explains the fate of the clause under the cursor" {
   expect shows("jjj3++", "Dentists (lavish): takes effect, costs 6 and scores 5.")
   expect shows("jjjj2", "Eel Farms (lean): has no effect. An earlier bill must enact Foghorns.")
 }
+
+test "undo takes back one change at a time, and skips keys that changed nothing" {
+  expect app_after("1+++1u").draft == app_after("1+").draft
+  expect app_after("1j2Su").draft == app_after("1j2").draft
+  expect app_after("1uuu").draft == app_after("").draft
+}
+
+test "the clerk's advice is counted once for each clause, even if it's undone" {
+  expect app_after("ccjcuu").advice_count() == 2
+  expect app_after("cj".repeat(9)).draft == app_after("S").draft
+}
+
+test "any session can be won with the ordinary keys" (number: u32) {
+  var keys = ""
+  for placement in App.new(number).puzzle.solution {
+    bill = placement.bill else panic("the solution breaks a promise")
+    keys += "{bill + 1}{"+".repeat(placement.funding.scale - 1)}j"
+  }
+
+  (app, screen) = play(keys, number: number)
+  expect puzzle.is_win(app.outcome(), app.puzzle.target) and screen.contains("Majorities 3/3")
+}
