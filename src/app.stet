@@ -4,7 +4,10 @@ import ./generator
 import ./passage { Outcome, hold_votes }
 import ./puzzle { Puzzle, is_win }
 
+pub type Screen = drafting | results
+
 pub type App {
+  pub screen: Screen = :drafting,
   pub readonly number: u32,
   pub readonly puzzle: Puzzle,
   pub readonly draft: Draft = blank_draft,
@@ -17,6 +20,9 @@ pub type App {
 }
 
 pub fn App.new(number: u32) -> App { App { number, puzzle: generator.deal(number) } }
+
+// The numbers start again after the last one.
+pub fn App.next_session(edit self) { self = App.new(@number +% 1) }
 
 pub fn App.outcome(self) -> Outcome { hold_votes(@puzzle.session, @draft) }
 

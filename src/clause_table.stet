@@ -62,18 +62,12 @@ fn clause_row(app: App, outcome: Outcome, id: ClauseId) {
 fn slot(app: App, id: ClauseId, bill: BillId, style: Style) {
   placement = app.draft[id]
   is_here = placement.bill == some(bill)
-  mark = if is_here { coins(placement.funding) } else { " · " }
+  mark = if is_here { look.coins(placement.funding) } else { " · " }
   if id == app.clause and bill == app.bill {
     cell("[{mark}]", bill_width, look.accent)
   } else {
     cell(" {mark} ", bill_width, if is_here { style } else { look.muted })
   }
-}
-
-table coins(funding: Funding) -> Str {
-  :lean   => " $ "
-  :fair   => "$$ "
-  :lavish => "$$$"
 }
 
 // Shows what the clause is worth to a faction at its present funding.

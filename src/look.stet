@@ -1,7 +1,7 @@
 // The styles, widths and notation that the screens share. Nothing is shown by color alone.
 import extra/term_ui as ui
 import extra/tui { Style }
-import ./agenda { BillId, Clause, bill_count }
+import ./agenda { BillId, Clause, Funding, bill_count }
 
 pub const plain = Style {}
 pub const strong = Style { bold: true }
@@ -41,3 +41,9 @@ pub fn style_of_sign(amount: Int) -> Style {
 }
 
 pub fn initial(clause: Clause) -> Str { clause.title.first_bytes(1) }
+
+pub table coins(funding: Funding) -> Str {
+  :lean   => " $ "
+  :fair   => "$$ "
+  :lavish => "$$$"
+}

@@ -7,7 +7,8 @@ import ./clause_table
 import ./fate
 import ./look
 import ./passage { Outcome }
-import ./puzzle { majority_count }
+import ./puzzle { is_win, majority_count }
+import ./results
 import ./vote_table
 
 const min_columns = 80
@@ -24,8 +25,13 @@ pub fn show(edit app: App) {
 
     outcome = app.outcome()
     title_bar(app, outcome)
-    drafting_screen(app, outcome, columns)
-    drafting_keys(edit app)
+    match app.screen {
+      :drafting => {
+        drafting_screen(app, outcome, columns)
+        drafting_keys(edit app)
+      }
+      :results => results_screen(edit app, outcome)
+    }
   })
 
   if ui.is_pressed(:char('q')) { ui.quit() }
@@ -46,17 +52,29 @@ fn drafting_screen(app: App, outcome: Outcome, columns: Size) {
   ui.separator()
   vote_table.show(app.puzzle.session, outcome, app.bill, columns)
   ui.spacer()
-  note = fate.explain(app.puzzle.session, app.draft, outcome, app.clause)
-  ui.label(" {note}", style: fate.fate_of(app.draft, outcome, app.clause).style)
+  status_line(app, outcome)
   key_line([
-    ("arrows", "move"),
+    ("↕↔", "move"),
     ("1 2 3", "bill"),
-    ("0", "shelve"),
+
     ("+ -", "fund"),
     ("u", "undo"),
     ("c", "clue"),
+    ("Enter", "vote"),
     ("q", "quit"),
   ])
+}
+
+fn status_line(app: App, outcome: Outcome) {
+  if is_win(outcome, app.puzzle.target) {
+    return ui.label(
+      " This draft wins! Press Enter to call the vote, or try for a higher score.",
+      style: Style { ..look.good, bold: true, reverse: true },
+    )
+  }
+
+  note = fate.explain(app.puzzle.session, app.draft, outcome, app.clause)
+  ui.label(" {note}", style: fate.fate_of(app.draft, outcome, app.clause).style)
 }
 
 fn drafting_keys(edit app: App) {
@@ -73,6 +91,20 @@ fn drafting_keys(edit app: App) {
   if is_either(:char('-'), '_') { app.fund_less() }
   if ui.is_pressed(:char('u')) { app.undo() }
   if ui.is_pressed(:char('c')) { app.ask_clerk() }
+  if ui.is_pressed(:char('S')) { app.show_solution() }
+  if ui.is_pressed(:enter) { app.screen = :results }
+}
+
+fn results_screen(edit app: App, outcome: Outcome) {
+  results.show(app, outcome)
+  key_line([
+    ("Enter", "keep drafting"),
+    ("n", "next session"),
+    ("S", "show a solution"),
+    ("q", "quit"),
+  ])
+  if ui.is_pressed(:enter) or ui.is_pressed(:escape) { app.screen = :drafting }
+  if ui.is_pressed(:char('n')) { app.next_session() }
   if ui.is_pressed(:char('S')) { app.show_solution() }
 }
 

@@ -82,6 +82,30 @@ test "any session can be won with the ordinary keys" (number: u32) {
     keys += "{bill + 1}{"+".repeat(placement.funding.scale - 1)}j"
   }
 
-  (app, screen) = play(keys, number: number)
+  (app, screen) = play("{keys}\r", number: number)
+  expect screen.contains("You win! 9 of 9 promises kept") and screen.contains("with no clues")
   expect puzzle.is_win(app.outcome(), app.puzzle.target) and screen.contains("Majorities 3/3")
+}
+
+test "the results say who won, or what's missing" {
+  expect shows("\r", "Not yet: 0 of 9 promises kept, but all three bills must pass.")
+  expect shows("S", "This draft wins!")
+  expect shows("\rS", "The clerk's draft wins: 9 of 9 promises kept, for 44 points.")
+}
+
+test "the results draw every member once for each bill" (number: u32) {
+  (app, screen) = play("S\r", number: number)
+  expect screen.count("●") == app.outcome().readings.sum(reading => reading.division.ayes)
+  expect screen.count("●") + screen.count("·") == 3 * 99
+}
+
+test "after the vote, the player can go on drafting or start the next session" {
+  expect app_after("1\r\r").screen == :drafting and app_after("1\r\r").draft[0].bill == 0
+  expect app_after("1c\rn") == App.new(8)
+  expect app_after("1n").number == 7
+  expect play("\rn", number: u32.max_value()).0.number == 0
+}
+
+test "the results have room for a bill of all nine clauses" {
+  expect shows("1j".repeat(9) + "\r", "Irrigation $ stuck")
 }
