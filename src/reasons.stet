@@ -36,7 +36,7 @@ fn deal_breakers(session: Session, reading: Reading, id: FactionId) -> List<Reas
   for at, clause in session.clauses {
     if session.chamber[id].stances[at].breaks_deal(reading.bill[at]) {
       reasons.push(Reason {
-        full: "won't stand for {clause.title}",
+        full: "refuses {clause.title}",
         brief: "veto:{look.initial(clause)}",
         style: look.bad,
       })

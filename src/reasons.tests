@@ -23,7 +23,7 @@ test "a veto, a grudge, an empty promise and indifference are each given as reas
   session.chamber[4].stances[0] = :weighs(0)
   session.clauses[2].needs = 8
   draft = lean_draft([0, 1, 1])
-  expect said(session, draft) == "won't stand for Ferries"
+  expect said(session, draft) == "refuses Ferries"
   expect said(session, draft, bill: 1) == "Ferries +1, Ferries moot, bitter -2"
   expect said(session, draft, id: 4) == "nothing in it for them"
 }

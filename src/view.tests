@@ -50,10 +50,7 @@ test "the preferences, the votes and their reasons follow each key" {
   expect shows("", "Bill I is empty")
   expect shows("jjj3", "Dentists · · [ $ ] 2 3 +1 -1 +1 veto · law")
   expect shows("jjj3++", "Dentists · · [$$$] 6 5 +3 -3 +3 veto · law")
-  expect shows(
-    "jjj3++",
-    each("✓+3 Dentists +3", "✗-3 Dentists -3", "veto won't stand for Dentists"),
-  )
+  expect shows("jjj3++", each("✓+3 Dentists +3", "✗-3 Dentists -3", "veto refuses Dentists"))
   expect shows("jjj3++", "Score 5/42 Majorities 1/3 Spent 6/40")
 }
 
