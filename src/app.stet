@@ -4,7 +4,7 @@ import ./generator
 import ./passage { Outcome, hold_votes }
 import ./puzzle { Puzzle, is_win }
 
-pub type Screen = drafting | results
+pub type Screen = help | drafting | results
 
 pub type App {
   pub screen: Screen = :drafting,

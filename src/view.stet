@@ -5,6 +5,7 @@ import ./agenda { bill_count }
 import ./app { App }
 import ./clause_table
 import ./fate
+import ./help
 import ./look
 import ./passage { Outcome }
 import ./puzzle { is_win, majority_count }
@@ -26,6 +27,7 @@ pub fn show(edit app: App) {
     outcome = app.outcome()
     title_bar(app, outcome)
     match app.screen {
+      :help => help_screen(edit app)
       :drafting => {
         drafting_screen(app, outcome, columns)
         drafting_keys(edit app)
@@ -47,6 +49,12 @@ fn title_bar(app: App, outcome: Outcome) {
   })
 }
 
+fn help_screen(edit app: App) {
+  help.show(app.puzzle.target)
+  key_line([("Enter", "draft the bills"), ("q", "quit")])
+  if is_dismissed() or ui.is_pressed(:char('?')) { app.screen = :drafting }
+}
+
 fn drafting_screen(app: App, outcome: Outcome, columns: Size) {
   clause_table.show(app, outcome)
   ui.separator()
@@ -61,6 +69,7 @@ fn drafting_screen(app: App, outcome: Outcome, columns: Size) {
     ("u", "undo"),
     ("c", "clue"),
     ("Enter", "vote"),
+    ("?", "help"),
     ("q", "quit"),
   ])
 }
@@ -93,6 +102,7 @@ fn drafting_keys(edit app: App) {
   if ui.is_pressed(:char('c')) { app.ask_clerk() }
   if ui.is_pressed(:char('S')) { app.show_solution() }
   if ui.is_pressed(:enter) { app.screen = :results }
+  if ui.is_pressed(:char('?')) { app.screen = :help }
 }
 
 fn results_screen(edit app: App, outcome: Outcome) {
@@ -103,10 +113,12 @@ fn results_screen(edit app: App, outcome: Outcome) {
     ("S", "show a solution"),
     ("q", "quit"),
   ])
-  if ui.is_pressed(:enter) or ui.is_pressed(:escape) { app.screen = :drafting }
+  if is_dismissed() { app.screen = :drafting }
   if ui.is_pressed(:char('n')) { app.next_session() }
   if ui.is_pressed(:char('S')) { app.show_solution() }
 }
+
+fn is_dismissed() -> Bool { is_either(:enter, ' ') or ui.is_pressed(:escape) }
 
 fn is_either(key: Key, alternative: Char) -> Bool {
   ui.is_pressed(key) or ui.is_pressed(:char(alternative))

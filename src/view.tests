@@ -106,3 +106,18 @@ test "after the vote, the player can go on drafting or start the next session" {
 test "the results have room for a bill of all nine clauses" {
   expect shows("1j".repeat(9) + "\r", "Irrigation $ stuck")
 }
+
+test "the help fits the smallest screen, and leaves the draft alone" {
+  expect shows("?", "score 42 points") and shows("?", "these rules") and not shows("?", "…")
+  expect app_after("1?2+" + each("?", "\r", "\x1b")) == app_after("1")
+}
+
+test "no keys make anything overflow the smallest screen" (number: u32, choices: List<u8>) {
+  var app = App.new(number), session = ui.Session.new((min_columns, min_rows))
+  _ = render(edit session, edit app)
+  for choice in choices {
+    events = session.active_events()
+    session.send_event(events[choice % events.size])
+    expect not render(edit session, edit app).contains("…")
+  }
+}

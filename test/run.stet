@@ -29,8 +29,11 @@ fn main() {
   terminal = Exec.stream(child, :input) else panic("it has no terminal")
   var screen = tui.Pane.new(80, 24, 0)
   wait_for(terminal, edit screen, "BUNDLE THE BILLS #7")
-  terminal.add("1++".bytes)
+  wait_for(terminal, edit screen, "To win")
+  terminal.add("\r1++".bytes)
   wait_for(terminal, edit screen, "[$$$]")
+  terminal.add("S\r".bytes)
+  wait_for(terminal, edit screen, "9 of 9 promises kept")
   terminal.add("q".bytes)
 
   // Read to the end, since it can't end while the terminal's buffer is full.
