@@ -56,7 +56,7 @@ fn vote_cell(is_aye: Bool, number: Str) {
   cell(" {mark}{number.pad_start(2)}", bill_width, style)
 }
 
-pub fn verdict(outcome: Outcome, bill: BillId) -> (Text, Style) {
+fn verdict(outcome: Outcome, bill: BillId) -> (Text, Style) {
   reading = outcome.readings[bill]
   name = "Bill {numerals[bill]}"
   count = "{reading.division.ayes} to {reading.division.noes}"
