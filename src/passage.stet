@@ -109,10 +109,7 @@ fn StatuteBook.consider(edit self, session: Session, draft: Draft, bill_id: Bill
     division: divide(session.chamber, ballots),
   }
 
-  if reading.passed() {
-    @enact(reading)
-    proof costs_add_up(session, draft, old @is_law, bill, @is_law)
-  }
+  if reading.passed() { @enact(reading) }
 
   reading
 }

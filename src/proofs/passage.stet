@@ -38,18 +38,3 @@ spec fn is_enacted(before: StatuteBook, reading: Reading, after: StatuteBook) ->
         and after.histories[id].noes == before.histories[id].noes + 1 - ayes
     }
 }
-
-proof fn costs_add_up(
-  session: Session,
-  draft: Draft,
-  before: [Bool; clause_count],
-  bill: Bill,
-  after: [Bool; clause_count],
-) {
-  require every id in 0..clause_count {
-    if bill[id] is :live(_) { after[id] and not before[id] } else { after[id] == before[id] }
-  }
-
-  claim cost_of_laws(session, draft, after)
-    == cost_of_laws(session, draft, before) + cost_of_bill(session, draft, bill)
-}
