@@ -40,12 +40,11 @@ pub fn show(edit app: App) {
 }
 
 fn title_bar(app: App, outcome: Outcome) {
-  style = Style { reverse: true }
-  ui.row(gap: 3, padding: (1, 0), style: style, () => {
-    ui.label("BUNDLE THE BILLS #{app.number}", style: Style { ..style, bold: true }, width: :fill)
-    ui.label("Score {outcome.score}/{app.puzzle.target}", style: style)
-    ui.label("Majorities {majority_count(outcome)}/{bill_count}", style: style)
-    ui.label("Spent {outcome.spent}/{app.puzzle.session.budget}", style: style)
+  ui.row(gap: 3, padding: (1, 0), style: Style { reverse: true }, () => {
+    ui.label("BUNDLE THE BILLS #{app.number}", style: look.strong, width: :fill)
+    ui.label("Score {outcome.score}/{app.puzzle.target}")
+    ui.label("Majorities {majority_count(outcome)}/{bill_count}")
+    ui.label("Spent {outcome.spent}/{app.puzzle.session.budget}")
   })
 }
 

@@ -188,3 +188,9 @@ test "every vote and total follows from what's displayed" (number: u32, moves: [
   expect screen.contains("Spent {laws.sum(row => page.number(row, 33, 5))}/")
   expect screen.contains("Score {laws.sum(row => page.number(row, 38, 4))}/")
 }
+
+test "the title bar is one solid band" {
+  var app = App.new(7), session = ui.Session.new((80, 24))
+  frame = session.render((edit provider) => with ui.View = edit provider { show(edit app) })
+  expect frame.runs()[0].all(run => run.style.reverse)
+}
