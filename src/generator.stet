@@ -1,9 +1,8 @@
 // Invents sessions. Each is built around a plan, which is a draft that keeps all nine promises.
-import arrays
 import random { Rng }
-import ./agenda { BillId, Clause, ClauseId, Draft, Funding, Placement, clause_count }
+import ./agenda { BillId, Clause, ClauseId, Draft, Funding, Placement, blank_draft, clause_count }
 import ./chamber { Chamber, faction_count }
-import ./faction { Faction, Seats, Stance, Temper, Weight }
+import ./faction { Faction, Seats, Stance, Temper }
 import ./names
 import ./passage { Clauses, Session, hold_votes }
 import ./puzzle { Puzzle }
@@ -27,22 +26,18 @@ const seatings: [[Seats; faction_count]; 6] = [
 // How the factions feel about each clause, before the rows and each row's feelings are shuffled.
 const receptions: [[Stance; faction_count]; clause_count] = [
   // Sweeteners.
-  weights([2, 1, 1, 0, -1]),
-  weights([2, 1, 0, 0, 0]),
+  [:weighs(2), :weighs(1), :weighs(1), :weighs(0), :weighs(-1)],
+  [:weighs(2), :weighs(1), :weighs(0), :weighs(0), :weighs(0)],
   // Clauses that need help.
-  weights([2, 1, 0, -1, -2]),
-  weights([2, 0, 0, -1, -1]),
-  weights([1, 1, 0, -1, -2]),
+  [:weighs(2), :weighs(1), :weighs(0), :weighs(-1), :weighs(-2)],
+  [:weighs(2), :weighs(0), :weighs(0), :weighs(-1), :weighs(-1)],
+  [:weighs(1), :weighs(1), :weighs(0), :weighs(-1), :weighs(-2)],
   // Deal breakers.
   [:deal_breaker, :weighs(2), :weighs(1), :weighs(0), :weighs(-1)],
   [:deal_breaker, :weighs(2), :weighs(0), :weighs(0), :weighs(-1)],
   [:deal_breaker, :weighs(1), :weighs(1), :weighs(0), :weighs(-1)],
   [:deal_breaker, :weighs(1), :weighs(0), :weighs(0), :weighs(-1)],
 ]
-
-fn weights(row: [Weight; faction_count]) -> [Stance; faction_count] {
-  arrays.map(row, weight => Stance.weighs(weight))
-}
 
 // The same number always gives the same puzzle.
 pub fn deal(number: u32) -> Puzzle {
@@ -80,12 +75,18 @@ fn draw_plan(edit rng: Rng) -> Draft {
   ]
   rng.shuffle(edit bills)
   rng.shuffle(edit fundings)
-  arrays.filled_by(id => Placement { bill: bills[id], funding: fundings[id] })
+
+  var plan = blank_draft
+  for id in 0..clause_count {
+    plan[id] = Placement { bill: bills[id], funding: fundings[id] }
+  }
+
+  plan
 }
 
 fn draw_clauses(edit rng: Rng, plan: Draft) -> Clauses {
-  var clauses: Clauses = arrays.filled_by(id => Clause {
-    title: pick(edit rng, names.clause_titles[id]),
+  var clauses = names.clause_titles.map(titles => Clause {
+    title: pick(edit rng, titles),
     price: rng.between(1, 3),
     worth: rng.between(3, 6),
   })
@@ -96,7 +97,7 @@ fn draw_clauses(edit rng: Rng, plan: Draft) -> Clauses {
     clauses[id].needs = pick(edit rng, ids.filter(other => is_earlier(plan[other], plan[id])))
   }
 
-  clauses
+  to_array(clauses)
 }
 
 fn is_earlier(first: Placement, second: Placement) -> Bool {
@@ -111,12 +112,22 @@ fn draw_chamber(edit rng: Rng) -> Chamber {
   seats = pick(edit rng, seatings)
   badges = rng.sample(names.faction_names, faction_count)
   tempers = rng.sample(Temper.all, faction_count)
-  arrays.filled_by(id => Faction {
+  factions = List.filled_by(faction_count, id => Faction {
     name: badges[id],
     seats: seats[id],
     temper: tempers[id],
-    stances: arrays.map(stances, row => row[id]),
+    stances: to_array(stances.map(row => row[id])),
   })
+
+  to_array(factions)
+}
+
+fn to_array<T: Copy, n>(items: [T]) -> [T; n] {
+  require items.size == n and n > 0
+
+  var array = [items[0]; n]
+  for at in 1..n { array[at] = items[at] }
+  array
 }
 
 fn pick<T: Copy>(edit rng: Rng, choices: [T]) -> T { choices[rng.below(choices.size)] }

@@ -1,5 +1,4 @@
 // Small hand-made cases for the other tests.
-import arrays
 import ./agenda { BillId, Clause, Draft, blank_draft, clause_count }
 import ./chamber { Chamber }
 import ./faction { Faction, Seats }
@@ -24,7 +23,7 @@ pub fn easygoing_chamber() -> Chamber {
 // Every clause costs 2 and scores 4 when it's lean.
 pub fn easygoing_session(budget: Size = 99) -> Session {
   clause = Clause { title: "Ferries", price: 2, worth: 4 }
-  Session { chamber: easygoing_chamber(), clauses: arrays.filled_by(_ => clause), budget }
+  Session { chamber: easygoing_chamber(), clauses: [clause; clause_count], budget }
 }
 
 // Puts the first clauses in these bills, and leaves the rest on the shelf.
