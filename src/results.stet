@@ -55,7 +55,7 @@ fn headline(app: App, outcome: Outcome) -> Text {
   if is_win(outcome, app.puzzle.target) {
     clues = app.advice_count()
     if clues == clause_count {
-      return "The clerk's draft wins: {kept}, for {outcome.score} points."
+      return "The clerk saves the day: {kept}, for {outcome.score} points."
     }
 
     help = if clues == 0 { "no clues" } else { clues.with_noun("clue", "clues") }

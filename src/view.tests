@@ -87,7 +87,7 @@ test "any session can be won with the ordinary keys" (number: u32) {
 test "the results say who won, or what's missing" {
   expect shows("\r", "Not yet: 0 of 9 promises kept, but all three bills must pass.")
   expect shows("S", "This draft wins!")
-  expect shows("\rS", "The clerk's draft wins: 9 of 9 promises kept, for 44 points.")
+  expect shows("\rS", "The clerk saves the day: 9 of 9 promises kept, for 44 points.")
 }
 
 test "the results draw every member once for each bill" (number: u32) {
