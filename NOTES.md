@@ -17,3 +17,21 @@
 4. I never spend more than the budget.
 5. I score for each promise that takes effect, once, and for nothing else.
 6. Every session that I'm dealt can be won, and the game can show me how.
+
+## Other rules that a player would notice
+- A chamber has 99 members in five factions. A faction votes as one, and nobody abstains.
+- Funding is lean, fair or lavish. It multiplies a clause's cost, likes and dislikes by 1, 2 or 3,
+  and adds 0, 1 or 2 points.
+- A clause that's stuck or unpaid costs nothing, sways nobody and unlocks nothing, but it's still a
+  deal breaker.
+- A deal breaker ("veto") loses that faction's votes, and the others can still pass the bill.
+- A bill that repeats an earlier majority still passes and scores, but the draft doesn't win.
+- Each session has three clauses that need another, and four deal breakers.
+- The clerk's solution keeps all nine promises, spends the whole budget and beats the target by 2.
+  It isn't always the best draft, and a win needn't keep every promise.
+- A clue follows that one solution, so it may spoil a draft that was heading for another. Clues cost
+  no points, but the results count them, even if they're undone. After all nine, the win is the
+  clerk's.
+- A session's number, from 0 to 4294967295, always deals the same session. `n` deals the next
+  number, and drops the draft.
+- In a window that's too small, the game says so and takes no moves.
