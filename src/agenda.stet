@@ -18,6 +18,15 @@ pub table Funding | scale: Int | bonus_points: Int {
   lavish          | 3          | 2
 }
 
+// Claims use this and not the table's columns, so that a slip in the table is caught.
+pub spec fn multiplier(funding: Funding) -> Int {
+  match funding {
+    :lean => 1
+    :fair => 2
+    :lavish => 3
+  }
+}
+
 pub table more_than(funding: Funding) -> Funding? {
   :lean   => :fair
   :fair   => :lavish
@@ -35,6 +44,7 @@ pub data Clause { title: Text, price: Price, worth: Worth, needs: ClauseId? = no
 pub fn Clause.cost(self, funding: Funding) -> Int {
   // No clause is free, so none can put money back in the treasury.
   claim 1 <= result <= 9
+  claim result == @price * multiplier(funding)
 
   @price * funding.scale
 }
@@ -42,6 +52,7 @@ pub fn Clause.cost(self, funding: Funding) -> Int {
 pub fn Clause.points(self, funding: Funding) -> Int {
   // A promise that's kept never lowers the score.
   claim 3 <= result <= 8
+  claim result == @worth + multiplier(funding) - 1
 
   @worth + funding.bonus_points
 }

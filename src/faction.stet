@@ -1,5 +1,5 @@
 // How one faction makes up its mind about one bill.
-import ./agenda { Funding, bill_count, clause_count }
+import ./agenda { Funding, bill_count, clause_count, multiplier }
 
 // How a clause stands in one bill.
 pub type Standing =
@@ -39,6 +39,11 @@ pub fn Stance.appeal(self, standing: Standing) -> Int {
   claim -6 <= result <= 6
   claim if standing is not :live(_) { result == 0 }
 
+  // A clause that's liked helps and one that's disliked hurts, the more so the better it's funded.
+  claim if self is :weighs(weight) and standing is :live(funding) {
+    result.sign() == weight.sign() and result == weight * multiplier(funding)
+  }
+
   if self is :weighs(weight) and standing is :live(funding) { weight * funding.scale } else { 0 }
 }
 
@@ -64,6 +69,11 @@ pub fn Faction.vote(self, bill: Bill, history: History) -> Ballot {
     every id in 0..clause_count { @stances[id] is not :deal_breaker or bill[id] is :absent }
   }
 
+  // Nor does any mood buy its vote for an empty bill.
+  claim if result.is_aye() {
+    any id in 0..clause_count { bill[id] is not :absent }
+  }
+
   claim (result is :empty_bill) == every id in 0..clause_count { bill[id] is :absent }
   claim (result is :vetoed)
     == any id in 0..clause_count { @stances[id] is :deal_breaker and bill[id] is not :absent }
@@ -84,4 +94,29 @@ pub fn Faction.vote(self, bill: Bill, history: History) -> Ballot {
   }
 
   :weighed(opinion)
+}
+
+// Giving a faction more of what it likes, or less of what it dislikes, never loses its vote. Read
+// from `better` to `bill`, this also says that the opposite never wins it.
+pub proof fn a_better_offer_keeps_a_vote(
+  bloc: Faction,
+  history: History,
+  bill: Bill,
+  better: Bill,
+) {
+  require any id in 0..clause_count { better[id] is not :absent }
+  require every id in 0..clause_count {
+    match bloc.stances[id] {
+      :deal_breaker => better[id] is :absent
+      :weighs(weight) => (weight <= 0 or amount(better[id]) >= amount(bill[id]))
+        and (weight >= 0 or amount(better[id]) <= amount(bill[id]))
+    }
+  }
+
+  claim if bloc.vote(bill, history).is_aye() { bloc.vote(better, history).is_aye() }
+}
+
+// How much of a clause a bill would deliver.
+spec fn amount(standing: Standing) -> Int {
+  if standing is :live(funding) { multiplier(funding) } else { 0 }
 }
