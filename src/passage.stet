@@ -47,6 +47,15 @@ pub fn hold_votes(session: Session, draft: Draft) -> Outcome {
     }
   }
 
+  // Money goes bill by bill, from the top down, so no promise is lost to one that comes after it.
+  claim every id in 0..clause_count {
+    if is_cleared(session, draft, result, id) {
+      result.is_law[id]
+        == (cost_of_laws_ahead(session, draft, result.is_law, id) + cost_of(session, draft, id)
+          <= session.budget)
+    }
+  }
+
   // The laws are all paid for, within the budget, and nothing else is.
   claim result.spent == cost_of_laws(session, draft, result.is_law) <= session.budget
 
@@ -58,6 +67,15 @@ pub fn hold_votes(session: Session, draft: Draft) -> Outcome {
     every id in 0..clause_count {
       (reading.bill[id] is :absent) == (draft[id].bill != some(at))
         and (reading.bill[id] is not :live(_) or reading.bill[id] == :live(draft[id].funding))
+    }
+  }
+
+  // It discounts just the clauses that would be stuck or unpaid, even in a bill that then falls.
+  claim every at, reading in result.readings {
+    every id in 0..clause_count {
+      if draft[id].bill == some(at) {
+        reading.bill[id] == standing_due(session, draft, result, at, id)
+      }
     }
   }
 
@@ -74,8 +92,13 @@ pub fn hold_votes(session: Session, draft: Draft) -> Outcome {
 
   var book = StatuteBook {}
   first = book.consider(session, draft, 0)
+  spec after_first = book
   second = book.consider(session, draft, 1)
+  spec after_second = book
   third = book.consider(session, draft, 2)
+  proof sums_up_to(session, draft, StatuteBook {}, first, 0, book.is_law)
+  proof sums_up_to(session, draft, after_first, second, 1, book.is_law)
+  proof sums_up_to(session, draft, after_second, third, 2, book.is_law)
   Outcome {
     readings: [first, second, third],
     is_law: book.is_law,
@@ -92,6 +115,7 @@ fn StatuteBook.consider(edit self, session: Session, draft: Draft, bill_id: Bill
 
   claim every id in 0..clause_count {
     stands_rightly(old self, session, draft, bill_id, id, result.bill[id], result.cost)
+      and is_paid_in_turn(old self, session, draft, result.bill, id)
   }
 
   claim result.cost == cost_of_bill(session, draft, result.bill)
@@ -120,6 +144,7 @@ fn StatuteBook.draw_up(self, session: Session, draft: Draft, bill_id: BillId) ->
 
   claim every id in 0..clause_count {
     stands_rightly(self, session, draft, bill_id, id, result.0[id], result.1)
+      and is_paid_in_turn(self, session, draft, result.0, id)
   }
 
   claim result.1 == cost_of_bill(session, draft, result.0)
@@ -129,6 +154,7 @@ fn StatuteBook.draw_up(self, session: Session, draft: Draft, bill_id: BillId) ->
   for id, clause in session.clauses {
     invariant every done in 0..id {
       stands_rightly(self, session, draft, bill_id, done, bill[done], total)
+        and is_paid_in_turn(self, session, draft, bill, done)
     }
 
     invariant every later in id..clause_count { bill[later] is :absent }
@@ -187,6 +213,70 @@ spec fn is_cleared(session: Session, draft: Draft, outcome: Outcome, id: ClauseI
   if not outcome.readings[own_bill].passed() { return false }
   needed = session.clauses[id].needs else return true
   outcome.is_law[needed] and draft[needed].bill is some(earlier) and earlier < own_bill
+}
+
+spec fn standing_due(
+  session: Session,
+  draft: Draft,
+  outcome: Outcome,
+  at: BillId,
+  id: ClauseId,
+) -> Standing {
+  if session.clauses[id].needs is some(needed)
+      and not is_law_before(draft, outcome.is_law, at, needed) {
+    return :blocked
+  }
+
+  spent = cost_before(session, draft, outcome.is_law, at)
+  earmarked = cost_above(session, draft, outcome.readings[at].bill, id)
+  if spent + earmarked + cost_of(session, draft, id) > session.budget { return :unpaid }
+  :live(draft[id].funding)
+}
+
+spec fn is_law_before(
+  draft: Draft,
+  is_law: [Bool; clause_count],
+  at: BillId,
+  id: ClauseId,
+) -> Bool {
+  is_law[id] and draft[id].bill is some(earlier) and earlier < at
+}
+
+// What's spent on the laws of the bills before this one.
+spec fn cost_before(
+  session: Session,
+  draft: Draft,
+  is_law: [Bool; clause_count],
+  at: BillId,
+) -> Int {
+  range_list(0, clause_count).sum(id => {
+    if is_law_before(draft, is_law, at, id) { cost_of(session, draft, id) } else { 0 }
+  })
+}
+
+// What a bill would spend on the clauses above this one.
+spec fn cost_above(session: Session, draft: Draft, bill: Bill, id: ClauseId) -> Int {
+  range_list(0, clause_count).sum(other => {
+    if other < id and bill[other] is :live(_) { cost_of(session, draft, other) } else { 0 }
+  })
+}
+
+// What's spent on the laws of earlier bills, and on those above this clause in its own.
+spec fn cost_of_laws_ahead(
+  session: Session,
+  draft: Draft,
+  is_law: [Bool; clause_count],
+  id: ClauseId,
+) -> Int {
+  range_list(0, clause_count).sum(other => {
+    if is_law[other] and is_ahead(draft, other, id) { cost_of(session, draft, other) } else { 0 }
+  })
+}
+
+spec fn is_ahead(draft: Draft, other: ClauseId, id: ClauseId) -> Bool {
+  draft[other].bill is some(theirs)
+    and draft[id].bill is some(ours)
+    and (theirs < ours or (theirs == ours and other < id))
 }
 
 spec fn is_fair_vote(chamber: Chamber, reading: Reading) -> Bool {

@@ -27,6 +27,21 @@ spec fn stands_rightly(
   }
 }
 
+spec fn is_paid_in_turn(
+  book: StatuteBook,
+  session: Session,
+  draft: Draft,
+  bill: Bill,
+  id: ClauseId,
+) -> Bool {
+  due = book.spent + cost_above(session, draft, bill, id) + cost_of(session, draft, id)
+  match bill[id] {
+    :absent | :blocked => true
+    :live(_) => due <= session.budget
+    :unpaid => due > session.budget
+  }
+}
+
 spec fn is_enacted(before: StatuteBook, reading: Reading, after: StatuteBook) -> Bool {
   after.spent == before.spent + reading.cost
     and every id in 0..clause_count {
@@ -37,4 +52,29 @@ spec fn is_enacted(before: StatuteBook, reading: Reading, after: StatuteBook) ->
       after.histories[id].ayes == before.histories[id].ayes + ayes
         and after.histories[id].noes == before.histories[id].noes + 1 - ayes
     }
+}
+
+// Restates what the book held before one bill in terms of what's law after all three.
+proof fn sums_up_to(
+  session: Session,
+  draft: Draft,
+  book: StatuteBook,
+  reading: Reading,
+  at: BillId,
+  is_law: [Bool; clause_count],
+) {
+  require book.spent == cost_of_laws(session, draft, book.is_law)
+  require every id in 0..clause_count { book.is_law[id] == is_law_before(draft, is_law, at, id) }
+  require every id in 0..clause_count {
+    (reading.passed() and reading.bill[id] is :live(_))
+      == (is_law[id] and draft[id].bill == some(at))
+  }
+
+  claim book.spent == cost_before(session, draft, is_law, at)
+  claim every id in 0..clause_count {
+    if reading.passed() and draft[id].bill == some(at) {
+      cost_of_laws_ahead(session, draft, is_law, id)
+        == book.spent + cost_above(session, draft, reading.bill, id)
+    }
+  }
 }
