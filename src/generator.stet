@@ -41,6 +41,8 @@ const receptions: [[Stance; faction_count]; clause_count] = [
 
 // The same number always gives the same puzzle.
 pub fn deal(number: u32) -> Puzzle {
+  claim is_tight(result)
+
   var rng = random.new(number)
   loop {
     if attempt(edit rng) is some(puzzle) { return puzzle }
@@ -49,15 +51,32 @@ pub fn deal(number: u32) -> Puzzle {
 
 // Returns none if the chamber that was drawn doesn't go along with the plan.
 fn attempt(edit rng: Rng) -> Puzzle? {
+  claim if result is some(puzzle) { is_tight(puzzle) }
+
   plan = draw_plan(edit rng)
   clauses = draw_clauses(edit rng, plan)
   var budget: Size = 0
-  for id, clause in clauses { budget += clause.cost(plan[id].funding) }
+  for id, clause in clauses {
+    invariant budget == range_list(0, id).sum(done => clauses[done].cost(plan[done].funding))
+
+    budget += clause.cost(plan[id].funding)
+  }
 
   session = Session { chamber: draw_chamber(edit rng), clauses, budget }
   outcome = hold_votes(session, plan)
   if outcome.is_law.has(false) { return none }
+  prove every id in 0..clause_count { outcome.is_law[id] }
+  prove budget == range_list(0, clause_count).sum(id => session.clauses[id].cost(plan[id].funding))
+  prove outcome.spent == budget
   Puzzle.checked(session, outcome.score - leeway, plan)
+}
+
+// The solution keeps all nine promises, spends the whole budget and beats the target by 2.
+spec fn is_tight(puzzle: Puzzle) -> Bool {
+  outcome = hold_votes(puzzle.session, puzzle.solution)
+  outcome.spent == puzzle.session.budget
+    and outcome.score == puzzle.target + 2
+    and every id in 0..clause_count { outcome.is_law[id] }
 }
 
 fn draw_plan(edit rng: Rng) -> Draft {

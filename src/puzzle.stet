@@ -51,6 +51,11 @@ pub type Puzzle {
 
 // Returns none unless the solution wins.
 pub fn Puzzle.checked(session: Session, target: Size, solution: Draft) -> Puzzle? {
+  claim (result is not none) == is_win(hold_votes(session, solution), target)
+  claim if result is some(puzzle) {
+    puzzle.session == session and puzzle.target == target and puzzle.solution == solution
+  }
+
   if not is_win(hold_votes(session, solution), target) { return none }
   Puzzle { session, target, solution }
 }
