@@ -94,3 +94,10 @@ fn Page.limit_on(self, word: Str) -> Int {
   at = words.find(word) else panic("the title bar has no {word}")
   words[at + 1].cut('/').1?.to_int() else panic("{word} has no limit")
 }
+
+// Finds the row that a promise's Needs column points to.
+pub fn Facts.needed_by(self, promise: Promise) -> Int? {
+  if promise.needs.is_empty() { return none }
+  @promises.find_where(other => other.title.starts_with(promise.needs))
+    else panic("no clause begins with {promise.needs}")
+}

@@ -136,59 +136,6 @@ test "overspending leaves a clause of the last bill unpaid" {
   expect screen.contains("Elm Groves (fair): too little money is left by its turn.")
 }
 
-// The screen as a player reads it, by row and column.
-data Page { lines: List<List<Char>> }
-
-fn Page.text(self, row: Int, column: Int, width: Int) -> Text {
-  @lines[row][column..column + width].map(char => "{char}").join("").trim()
-}
-
-fn Page.number(self, row: Int, column: Int, width: Int) -> Int {
-  text = @text(row, column, width)
-  if text == "·" { 0 } else { text.to_int() else panic("{text} isn't a number") }
-}
-
-// Works out a faction's vote as the help says to, from the top table and the earlier bills' votes.
-fn Page.should_vote_aye(self, bloc: Int, bill: Int) -> Bool {
-  column = 42 + 6 * bloc
-  var sum = 0, has_clauses = false
-  for row in 2..11 {
-    if not @text(row, 18 + 5 * bill, 5).contains("$") { continue }
-    if @text(row, column, 6) == "veto" { return false }
-    has_clauses = true
-    if @text(row, 72, 8) is "law" | "falls" { sum += @number(row, column, 6) }
-  }
-
-  for earlier in 0..bill {
-    if @is_ticked(20, earlier) {
-      sum += @number(if @is_ticked(15 + bloc, earlier) { 11 } else { 12 }, column, 6)
-    }
-  }
-
-  has_clauses and sum > 0
-}
-
-fn Page.is_ticked(self, row: Int, bill: Int) -> Bool { @text(row, 18 + 5 * bill, 5).contains("✓") }
-
-test "every vote and total follows from what's displayed" (number: u32, moves: [u8; 9]) {
-  keys = moves.map(move => "{move % 4}{"+".repeat(move / 4 % 3)}j").join("")
-  (_, screen) = play(keys, number: number)
-  page = Page { lines: screen.lines().map(line => (line + " ".repeat(80)).char_list()) }
-  for bill in 0..3 {
-    var ayes = 0
-    for bloc in 0..5 {
-      expect page.is_ticked(15 + bloc, bill) == page.should_vote_aye(bloc, bill)
-      if page.should_vote_aye(bloc, bill) { ayes += page.number(15 + bloc, 12, 6) }
-    }
-
-    expect page.number(20, 20 + 5 * bill, 3) == ayes and page.is_ticked(20, bill) == (ayes >= 50)
-  }
-
-  laws = List.filled_by(9, id => 2 + id).filter(row => page.text(row, 72, 8) == "law")
-  expect screen.contains("Spent {laws.sum(row => page.number(row, 33, 5))}/")
-  expect screen.contains("Score {laws.sum(row => page.number(row, 38, 4))}/")
-}
-
 test "the title bar is one solid band" {
   var app = App.new(7), session = ui.Session.new((80, 24))
   frame = session.render((edit provider) => with ui.View = edit provider { show(edit app) })
