@@ -33,6 +33,11 @@ pub fn Page.text(self, row: Int, column: Int = 0, width: Int = 80) -> Text {
   @lines[row][column..column + width].map(char => "{char}").join("").words().list().join(" ")
 }
 
+// Reads the same part of several rows, as one line.
+pub fn Page.block(self, top: Int, end: Int, column: Int, width: Int) -> Text {
+  List.filled_by(end - top, at => @text(top + at, column, width)).join(" ").trim()
+}
+
 pub fn Page.number(self, row: Int, column: Int, width: Int) -> Int {
   text = @text(row, column, width)
   if text == "·" { 0 } else { text.to_int() else panic("{text} isn't a number") }

@@ -51,6 +51,9 @@ pub fn show(app: App, outcome: Outcome) {
 }
 
 fn headline(app: App, outcome: Outcome) -> Text {
+  // The player is told of a win just when there is one.
+  claim result.starts_with("Not yet") == not is_win(outcome, app.puzzle.target)
+
   kept = "{outcome.is_law.count(is_law => is_law)} of {clause_count} promises kept"
   if is_win(outcome, app.puzzle.target) {
     clues = app.advice_count()

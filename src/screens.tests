@@ -1,5 +1,5 @@
 // Checks all that the screens say about a draft against a recount of it.
-import ./agenda { ClauseId, Draft, Placement }
+import ./agenda { BillId, ClauseId, Draft, Funding, Placement, blank_draft }
 import ./generator
 import ./player { Facts, Game, Page }
 import ./recount { Recount, recount }
@@ -15,6 +15,50 @@ test "and of a draft near the solution" (number: u32, changes: [(ClauseId, Place
   var draft = generator.deal(number).solution
   for (id, placement) in changes { draft[id] = placement }
   _ = check_screens(number, draft)
+}
+
+// The drafts in the next four tests are for session 3, whose target is 46.
+test "the score doesn't win if a bill has fallen, or is empty" {
+  total = check_screens(
+    3,
+    written(
+      each(
+        "2++ 2+ 3+ 2+ 3 3+ 2++ 1+ 3",
+        "1++ 1 3+ 1+ 3+ 3++ 1+ 2+ 3",
+        "1++ 1+ 2+ 1++ 2+ 2 1++ 3++ 2",
+        "1++ 1+ 2+ 1+ 2+ 2 1 2 2",
+      )
+    ),
+  )
+  expect total.score >= 46 and total.bills.count(count => count.passes()) == 2
+}
+
+test "the score doesn't win if a majority is repeated" {
+  total = check_screens(3, written(each("1 1+ 2+ 1 3++ 3+ 2+ 2 2", "1+ 3 3+ 1 3 3+ 1+ 2 3+")))
+  expect total.score >= 46 and total.bills.all(count => count.passes()) and total.majorities() == 2
+}
+
+test "three majorities don't win below the target" {
+  (draft, score) = each(("1 1 2+ 1 3 3+ 1+ 3+ 3", 45), ("1 1 2+ 1 3 3 1+ 3+ 3", 44))
+  total = check_screens(3, written(draft))
+  expect total.score == score and total.majorities() == 3
+}
+
+test "three majorities win at the target, even with a promise broken" {
+  (draft, kept) = each(("1 1 2+ 1 3 3+ 1+ 3 2++", 9), ("1++ 2 2++ 1 3 3+ 2++ 3++ 3+", 8))
+  total = check_screens(3, written(draft))
+  expect total.score == 46 and total.majorities() == 3
+  expect total.fates.count(fate => fate == "law") == kept
+}
+
+// Reads a draft from each clause's keys, such as "2+" for the second bill with fair funding.
+fn written(keys: Str) -> Draft {
+  var draft = blank_draft
+  for id, word in keys.words().list() {
+    draft[id] = Placement { bill: BillId(Int(word[0] - '1')), funding: Funding.all[word.size - 1] }
+  }
+
+  draft
 }
 
 fn check_screens(number: u32, draft: Draft) -> Recount {
@@ -37,6 +81,10 @@ fn check_screens(number: u32, draft: Draft) -> Recount {
     check_votes(game.press(""), facts, total, bill)
     _ = game.press("l")
   }
+
+  results = game.press("\r")
+  expect results.text(0) == title_bar and results.text(2) == headline(facts, total)
+  for bill in 0..3 { check_report(results, facts, total, bill) }
 
   total
 }
@@ -85,6 +133,41 @@ fn verdict(total: Recount, bill: Int) -> Text {
   earlier = total.bills[..bill].find_where(past => past.backers == count.backers)
     else return "passes, {count.ayes} to {count.noes}"
   "passes, but by Bill {numerals[earlier]}'s majority"
+}
+
+fn headline(facts: Facts, total: Recount) -> Text {
+  kept = "{total.fates.count(fate => fate == "law")} of 9 promises kept"
+  if total.wins(facts) {
+    return "You win! {kept}, for {total.score} points, with no clues."
+  }
+
+  missing = if not total.bills.all(count => count.passes()) {
+    "all three bills must pass"
+  } else if total.majorities() < 3 {
+    "each bill needs a different majority"
+  } else {
+    "you're {(facts.target - total.score).with_noun("point", "points")} short"
+  }
+
+  "Not yet: {kept}, but {missing}."
+}
+
+// Checks one of the three columns of the results.
+fn check_report(page: Page, facts: Facts, total: Recount, bill: Int) {
+  count = total.bills[bill]
+  floor = page.block(4, 10, 1 + 26 * bill, 26)
+  expect floor.count("●") == count.ayes and floor.count("·") == count.noes
+  expect floor.contains(" {count.ayes}-{count.noes} ")
+
+  var lines = ["Bill {numerals[bill]} {if count.passes() { "passes" } else { "falls" }}"]
+    + if count.backers.is_empty() { ["nobody in favor"] } else { count.backers }
+  for id in count.promises {
+    promise = facts.promises[id]
+    gain = if total.fates[id] == "law" { "+{promise.points}" } else { total.fates[id] }
+    lines.push("{promise.title} {promise.coins} {gain}")
+  }
+
+  expect page.block(11, 23, 1 + 26 * bill, 26) == lines.join(" ")
 }
 
 fn tick(is_aye: Bool) -> Str {
