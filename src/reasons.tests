@@ -28,6 +28,16 @@ test "a veto, a grudge, an empty promise and indifference are each given as reas
   expect said(session, draft, id: 4) == "nothing in it for them"
 }
 
+test "a faction with all four deal breakers names each by its initial" {
+  var session = easygoing_session()
+  for id, title in ["Airships", "Bakeries", "Canals", "Dikes"] {
+    session.clauses[id].title = title
+    session.chamber[0].stances[id] = :deal_breaker
+  }
+
+  expect said(session, lean_draft([0, 0, 0, 0, 0])) == "veto:A veto:B veto:C veto:D"
+}
+
 test "the reasons fit, and add up to the vote" (number: u32, draft: Draft, id: FactionId) {
   session = generator.deal(number).session
   for bill, reading in hold_votes(session, draft).readings {

@@ -120,10 +120,56 @@ fn check_votes(page: Page, facts: Facts, total: Recount, bill: Int) {
       :veto => "veto"
       :opinion(sum) => "{tick(sum > 0)}{signed(sum)}"
     }
+
+    expect page.text(15 + at, 35, 45) == reasons(facts, total, bill, at)
   }
 
   expect page.text(20, column, 5).replace(" ", "") == "{tick(count.ayes >= 50)}{count.ayes}"
   expect page.text(20, 35, 45) == "Bill {numerals[bill]} {verdict(total, bill)}"
+}
+
+fn reasons(facts: Facts, total: Recount, bill: Int, at: Int) -> Text {
+  count = total.bills[bill]
+  if count.promises.is_empty() { return "" }
+
+  // Each reason in full, and in brief.
+  var said = List<(Text, Text)>()
+  for id in count.promises {
+    title = facts.promises[id].title
+    initial = title.first_bytes(1)
+    feeling = facts.promises[id].feelings[at] else {
+      said.push(("refuses {title}", "veto:{initial}"))
+      continue
+    }
+
+    if feeling == 0 or count.votes[at] is :veto { continue }
+    if total.is_moot(id) {
+      said.push(("{title} moot", "{initial}=0"))
+    } else {
+      said.push(("{title} {signed(feeling)}", "{initial}{signed(feeling)}"))
+    }
+  }
+
+  bloc = facts.blocs[at]
+  mood = total.mood(bloc, bill)
+  if mood != 0 and count.votes[at] is not :veto {
+    name = temper(bloc.after_backing, bloc.after_opposing)
+    said.push(("{name} {signed(mood)}", "{name}{signed(mood)}"))
+  }
+
+  if said.is_empty() { return "nothing in it for them" }
+  in_full = said.map(reason => reason.0).join(", ")
+  if in_full.size <= 45 { in_full } else { said.map(reason => reason.1).join(" ") }
+}
+
+table temper(after_backing: Int, after_opposing: Int) -> Str {
+  2  | 0  => "loyal"
+  -2 | 0  => "sated"
+  0  | -2 => "bitter"
+  0  | 2  => "hungry"
+  1  | -1 => "tribal"
+  -1 | 1  => "fickle"
+  _  | _  => "of no known temper"
 }
 
 fn verdict(total: Recount, bill: Int) -> Text {
