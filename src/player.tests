@@ -1,5 +1,6 @@
 // Plays the game as a person does, by pressing keys and reading an 80 by 24 screen.
 import extra/term_ui as ui
+import extra/tui { Run }
 import ./agenda { Draft }
 import ./app { App }
 import ./view
@@ -23,10 +24,13 @@ pub fn Game.press(edit self, keys: Str) -> Page {
   @session.send_keys(keys, uses_alt: false)
   edit app = @app
   frame = @session.render((edit provider) => with ui.View = edit provider { view.show(edit app) })
-  Page { lines: frame.text().lines().map(line => (line + " ".repeat(80)).char_list()) }
+  Page {
+    lines: frame.text().lines().map(line => (line + " ".repeat(80)).char_list()),
+    runs: frame.runs(),
+  }
 }
 
-pub type Page { lines: List<List<Char>> }
+pub type Page { lines: List<List<Char>>, pub runs: List<List<Run>> }
 
 // Reads a part of one row. Each run of spaces is read as one, and those at the ends are dropped.
 pub fn Page.text(self, row: Int, column: Int = 0, width: Int = 80) -> Text {

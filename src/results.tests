@@ -1,0 +1,41 @@
+import ./agenda { Draft, blank_draft }
+import ./generator
+import ./player { Game }
+
+test "a win counts the clues taken, even if undone, and all nine make it the clerk's" {
+  (clues, said) = each(
+    (1, "You win! 9 of 9 promises kept, for 48 points, with 1 clue."),
+    (8, "You win! 9 of 9 promises kept, for 48 points, with 8 clues."),
+    (9, "The clerk saves the day: 9 of 9 promises kept, for 48 points."),
+  )
+  var game = Game(3, generator.deal(3).solution)
+  expect game.press("0cuuj".repeat(clues) + "\r").text(2) == said
+}
+
+test "the clerk gets no credit for a draft that loses" {
+  var game = Game(3, blank_draft)
+  expect game.press("Su\r").text(2).starts_with("Not yet: 0 of 9")
+}
+
+test "the headline is green for a win, and not for the score alone" {
+  // The first draft wins. The second scores enough too, but leaves the third bill empty.
+  (keys, color) =
+    each(("1j1j2+j1j3j3+j1+j3j2++", Color.green), ("1++j1+j2+j1+j2+j2j1j2j2", Color.red))
+  var game = Game(3, blank_draft)
+  headline = game.press("{keys}\r").runs[2].filter(run => not run.text.is_blank())
+  expect headline.map(run => run.style.color) == [color]
+}
+
+test "a faction's members are drawn in its color, as it voted" (number: u32, draft: Draft) {
+  session = generator.deal(number).session
+  readings = passage.hold_votes(session, draft).readings
+  var game = Game(number, draft)
+  page = game.press("\r")
+  for id, bloc in session.chamber {
+    drawn = page.runs.flat_map(row => row.filter(run => run.style.color == faction_colors[id]))
+    backed = readings.count(reading => reading.ballots[id].is_aye())
+    expect drawn.sum(run => run.text.count("●")) == backed * bloc.seats
+    expect drawn.sum(run => run.text.count("·")) == (3 - backed) * bloc.seats
+    expect drawn.count(run => run.text.trim() == bloc.name) == backed
+  }
+}
