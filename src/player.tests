@@ -5,7 +5,7 @@ import ./agenda { Draft }
 import ./app { App }
 import ./view
 
-pub type Game { app: App, session: ui.Session }
+pub type Game { pub readonly app: App, session: ui.Session }
 
 // Starts a session, and enters the draft by the ordinary keys. The cursor ends at the top left.
 pub fn Game.new(number: u32, draft: Draft) -> Game {

@@ -1,0 +1,97 @@
+import random
+import ./player { Game }
+
+// Each move has a key and a second key, which is the same if it has only one.
+table Move    | key: Str   | other_key: Str {
+  up          | "k"        | "\x1b[A"
+  down        | "j"        | "\x1b[B"
+  left        | "h"        | "\x1b[D"
+  right       | "l"        | "\x1b[C"
+  first_bill  | "1"        | "1"
+  second_bill | "2"        | "2"
+  third_bill  | "3"        | "3"
+  shelve      | "0"        | "\x7f"
+  toggle      | " "        | " "
+  more        | "+"        | "="
+  less        | "-"        | "_"
+  undo        | "u"        | "u"
+  clue        | "c"        | "c"
+  solve       | "S"        | "S"
+  // These open another screen, press keys that do nothing there, and come back.
+  read_help   | "?1cSun\r" | "?+j?"
+  call_vote   | "\r1cu\r"  | "\r+j "
+}
+
+// A plain model of the game in progress. The last of `drafts` is the one on the table.
+data Model {
+  drafts: List<Draft> = [blank_draft],
+  clause: Int = 0,
+  bill: Int = 0,
+  clues: Set<Int> = Set(),
+}
+
+fn Model.draft(self) -> Draft { @drafts[@drafts.size - 1] }
+
+fn Model.make(edit self, move: Move, solution: Draft) {
+  if move is :undo {
+    if @drafts.size > 1 { _ = @drafts.pop() }
+    return
+  }
+
+  var draft = @draft()
+  edit row = draft[@clause]
+  match move {
+    :up => @clause = max(@clause - 1, 0)
+    :down => @clause = min(@clause + 1, 8)
+    :left => @bill = max(@bill - 1, 0)
+    :right => @bill = min(@bill + 1, 2)
+    :first_bill => row.bill = 0
+    :second_bill => row.bill = 1
+    :third_bill => row.bill = 2
+    :shelve => row.bill = none
+    :toggle => row.bill = if row.bill == some(BillId(@bill)) { none } else { BillId(@bill) }
+    :more => row.funding = if row.funding is :lean { :fair } else { :lavish }
+    :less => row.funding = if row.funding is :lavish { :fair } else { :lean }
+    :clue => {
+      row = solution[@clause]
+      _ = @clues.add(@clause)
+    }
+    :solve => {
+      draft = solution
+      for id in 0..9 { _ = @clues.add(id) }
+    }
+    :undo | :read_help | :call_vote => {}
+  }
+
+  if move is :first_bill | :second_bill | :third_bill | :clue {
+    @bill = draft[@clause].bill else panic("the clause went in no bill")
+  }
+
+  if draft != @draft() { @drafts.push(draft) }
+}
+
+test "the keys agree with a plain model" (number: u32, moves: [(Move, Bool); 30]) {
+  check_moves(number, moves)
+}
+
+// Generated moves favor a few of the keys, so these are drawn evenly.
+test "and in forty games of forty moves" {
+  var rng = random.new(1)
+  for number in 0..40 {
+    moves = List.filled_by(40, _ => (Move.all[rng.below(Move.all.size)], rng.below(2) == 0))
+    check_moves(u32(number), moves)
+  }
+}
+
+fn check_moves(number: u32, moves: [(Move, Bool)]) {
+  puzzle = generator.deal(number)
+  var game = Game(number, blank_draft), model = Model {}
+  for (move, is_other_key) in moves {
+    page = game.press(if is_other_key { move.other_key } else { move.key })
+    model.make(move, puzzle.solution)
+    expect game.app.draft == model.draft() and game.app.advice_count() == model.clues.size
+    expect game.app.puzzle == puzzle and game.app.screen == :drafting
+    expect page.text(2 + model.clause, 0, 2) == ">"
+    expect page.text(2 + model.clause, 18 + 5 * model.bill, 5).starts_with("[")
+  }
+}
