@@ -36,3 +36,31 @@ test "it says so if there's no terminal" {
   Terminal.attached = false
   expect main() == 1 and Log.lines.any(line => line.contains("can't use the terminal"))
 }
+
+test "a session's number deals that session, which opens with the rules" {
+  run_as_written()
+  number = each("0", "3", "4294967295")
+  Env.arguments = [number]
+  Stdin.after(1s, "q")
+  expect main() == 0 and Stdout.out.contains("To win")
+  expect Stdout.out.contains("BILLS #{number} ") or Stdout.out.contains("BILLS #{number}\x1b")
+}
+
+test "a number that's out of range is refused, and not wrapped" {
+  run_as_written()
+  Env.arguments = [each("-1", "4294967296", "three")]
+  expect main() == 2 and not Stdout.out.contains("BUNDLE THE BILLS")
+}
+
+test "with no number, the session varies" {
+  run_as_written()
+  var outputs = Set<List<u8>>()
+  for _ in 0..3 {
+    Stdout.out.clear()
+    Stdin.after(1s, "q")
+    expect main() == 0
+    _ = outputs.add(Stdout.out)
+  }
+
+  expect outputs.size == 3
+}

@@ -42,6 +42,18 @@ test "a small window says what it needs, and takes no moves" {
   expect screen.contains("needs 80 columns") and app.draft[0].bill is none
 }
 
+test "q quits from every screen, and from a small window" {
+  (keys, size) = each(("", (80, 24)), ("?", (80, 24)), ("\r", (80, 24)), ("", (40, 10)))
+  var app = App.new(7), session = ui.Session.new(size)
+  session.send_keys(keys)
+  _ = render(edit session, edit app)
+  expect not session.has_quit()
+
+  session.send_keys("q")
+  _ = render(edit session, edit app)
+  expect session.has_quit()
+}
+
 test "a screen of any size can be drawn" (columns: u8, rows: u8) {
   _ = play("1", size: (Int(columns), Int(rows)))
 }
