@@ -18,7 +18,12 @@ pub data Reading {
   division: Division,
 }
 
-pub fn Reading.passed(self) -> Bool { @division.passed() }
+pub fn Reading.passed(self) -> Bool {
+  // The claims about laws and wins rely on this, so it's stated apart from the code.
+  claim result == (2 * @division.ayes > @division.ayes + @division.noes)
+
+  @division.passed()
+}
 
 pub data Outcome {
   readings: [Reading; bill_count],
@@ -35,6 +40,8 @@ data StatuteBook {
 }
 
 pub fn hold_votes(session: Session, draft: Draft) -> Outcome {
+  claim never panics
+
   // A clause takes effect only if its bill passed, and what it needs took effect in an earlier one.
   claim every id in 0..clause_count {
     if result.is_law[id] { is_cleared(session, draft, result, id) }
@@ -62,7 +69,7 @@ pub fn hold_votes(session: Session, draft: Draft) -> Outcome {
   // Each law scores once, and nothing else does.
   claim result.score == points_of_laws(session, draft, result.is_law)
 
-  // Each faction votes on the bill as it was drafted, and remembers just those that passed before.
+  // Each faction votes on the bill as it was drafted.
   claim every at, reading in result.readings {
     every id in 0..clause_count {
       (reading.bill[id] is :absent) == (draft[id].bill != some(at))
@@ -79,6 +86,7 @@ pub fn hold_votes(session: Session, draft: Draft) -> Outcome {
     }
   }
 
+  // It remembers just the bills that passed before.
   claim every at, reading in result.readings {
     every id in 0..faction_count {
       reading.histories[id].ayes
