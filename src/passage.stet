@@ -160,6 +160,7 @@ fn StatuteBook.draw_up(self, session: Session, draft: Draft, bill_id: BillId) ->
 
   var bill: Bill = [:absent; clause_count], total: Size = 0
   for id, clause in session.clauses {
+    // A clause is settled at its turn, and nothing further down changes that.
     invariant every done in 0..id {
       stands_rightly(self, session, draft, bill_id, done, bill[done], total)
         and is_paid_in_turn(self, session, draft, bill, done)
