@@ -1,11 +1,35 @@
 // Checks that the rules on the help screen account for what the chamber does.
 import ./agenda { blank_draft }
+import ./faction { Ballot, Standing }
 import ./player { Game }
 
 // Returns the help's text, without the headings beside it.
 fn rules() -> Text {
   var game = Game(3, blank_draft)
   game.press("?").block(4, 23, 1 + heading_width, 69)
+}
+
+// These two have no `else`, so a new way to vote, or to hold up a clause, needs a rule too.
+table rule_for_ballot(ballot: Ballot) -> Str {
+  :weighed(_) => "the bill's clauses and the bills already passed, and votes aye if that's above 0."
+  :vetoed     => "veto for any clause in the bill, that faction votes no."
+  :empty_bill => "Nobody votes for a bill with no clauses."
+}
+
+table rule_for_standing(standing: Standing) -> Str? {
+  :absent or :live(:lean) => none
+  :live(:fair)            => "$$ doubles a clause's cost and every feeling about it, for one more point."
+  :live(:lavish)          => "$$$ triples them, for two."
+  :blocked                => "stuck unless an earlier bill enacts another."
+  :unpaid                 => "paid for bill by bill, from the top. One that's stuck or unpaid is moot"
+}
+
+test "the help has a rule for every way that a faction can vote" (ballot: Ballot) {
+  expect rules().contains(rule_for_ballot(ballot))
+}
+
+test "and for all that can change what a clause is worth to it" (standing: Standing) {
+  if rule_for_standing(standing) is some(rule) { expect rules().contains(rule) }
 }
 
 test "the help says why an empty bill falls, though a majority is in the mood for it" {
