@@ -3,6 +3,10 @@
 ## Open questions about the spec
 - **What is a win?** SPEC.md doesn't say. Here all three bills must pass, no two with exactly the
   same factions in favor, and the score must reach the session's target.
+- **Should a bill that enacts nothing count toward a win?** Here it does. A bill whose clauses are
+  all stuck or unpaid isn't empty, so tempers alone can pass it. At least half of sessions 1 to 300
+  can be won that way. In session 2, put the clauses in bills `3 3+ 2 1 1++ 3 3++ 3++ 1++`, where
+  `+` is more funding. The alternative is to treat such a bill as empty.
 - **May a clause share a bill with the one that it depends on?** SPEC.md says both "has already
   passed" and "its bill and everything it depends on pass". Here the stricter reading holds: the
   other clause must have taken effect in an earlier bill.
@@ -23,7 +27,7 @@
 - Funding is lean, fair or lavish. It multiplies a clause's cost, likes and dislikes by 1, 2 or 3,
   and adds 0, 1 or 2 points.
 - A clause that's stuck or unpaid costs nothing, sways nobody and unlocks nothing, but it's still a
-  deal breaker.
+  deal breaker, and its bill is still put to the vote.
 - A deal breaker ("veto") loses that faction's votes, and the others can still pass the bill.
 - A bill that repeats an earlier majority still passes and scores, but the draft doesn't win.
 - Each session has three clauses that need another, and four deal breakers.

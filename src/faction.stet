@@ -34,7 +34,7 @@ pub type Seats = Int where 1 <= it <= 99
 pub data Faction { name: Text, seats: Seats, temper: Temper, stances: [Stance; clause_count] }
 
 // What one clause adds to a faction's opinion of a bill. A clause that would have no effect adds
-// nothing, so votes can't be bought with empty promises.
+// nothing.
 pub fn Stance.appeal(self, standing: Standing) -> Int {
   claim -6 <= result <= 6
   claim if standing is not :live(_) { result == 0 }

@@ -51,6 +51,13 @@ test "three majorities win at the target, even with a promise broken" {
   expect total.fates.count(fate => fate == "law") == kept
 }
 
+// SPEC.md doesn't say whether this should count. See the open questions in NOTES.md.
+test "a bill that enacts nothing can pass on tempers alone, and count toward a win" {
+  total = check_screens(2, written("3 3+ 2 1 1++ 3 3++ 3++ 1++"))
+  expect total.bills[1].promises == [2] and total.fates[2] == "stuck"
+  expect total.majorities() == 3 and total.score == 41 and generator.deal(2).target == 40
+}
+
 // Reads a draft from each clause's keys, such as "2+" for the second bill with fair funding.
 fn written(keys: Str) -> Draft {
   var draft = blank_draft
