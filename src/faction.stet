@@ -96,8 +96,9 @@ pub fn Faction.vote(self, bill: Bill, history: History) -> Ballot {
   :weighed(opinion)
 }
 
-// Giving a faction more of what it likes, or less of what it dislikes, never loses its vote. Read
-// from `better` to `bill`, this also says that the opposite never wins it.
+// After the same history, giving a faction more of what it likes, or less of what it dislikes,
+// never loses its vote. Read from `better` to `bill`, this also says that the opposite never wins
+// it.
 pub proof fn a_better_offer_keeps_a_vote(
   bloc: Faction,
   history: History,

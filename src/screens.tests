@@ -58,6 +58,19 @@ test "a bill that enacts nothing can pass on tempers alone, and count toward a w
   expect total.majorities() == 3 and total.score == 41 and generator.deal(2).target == 40
 }
 
+// This is why `a_better_offer_keeps_a_vote` compares two bills after the same history.
+test "a liked clause can lose a vote, if it's taken from an earlier bill" {
+  var draft = blank_draft
+  for id, bill in [0, 1, 1] { draft[id].bill = BillId(bill) }
+  boots = 1
+  expect generator.deal(3).session.chamber[boots].stances[0] == :weighs(1)
+  expect check_screens(3, draft).bills[1].votes[boots] == :opinion(1)
+
+  // The Boots gain 1 from the Apiaries, but lose the 2 that they had for backing Bill I.
+  draft[0].bill = 1
+  expect check_screens(3, draft).bills[1].votes[boots] == :opinion(0)
+}
+
 // Reads a draft from each clause's keys, such as "2+" for the second bill with fair funding.
 fn written(keys: Str) -> Draft {
   var draft = blank_draft
