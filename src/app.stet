@@ -56,7 +56,11 @@ fn App.fund(edit self, funding: Funding) { @place(Placement { ..@draft[@clause],
 
 // Places and funds the clause under the cursor as the solution does.
 pub fn App.ask_clerk(edit self) {
-  claim @draft[@clause] == @puzzle.solution[@clause]
+  claim @clause == old @clause and @draft[@clause] == @puzzle.solution[@clause]
+
+  // A clue leaves the rest of the player's work alone, and the session too.
+  claim @puzzle == old @puzzle
+  claim every id in 0..clause_count { id == @clause or @draft[id] == (old @draft)[id] }
 
   @advised[@clause] = true
   advice = @puzzle.solution[@clause]
