@@ -19,6 +19,13 @@ test "q quits, and the terminal is put back" {
   expect Stdout.out.contains("BUNDLE THE BILLS")
 }
 
+test "Esc and a key straight after it are two keys" {
+  run_as_written()
+  Stdin.after(1s, "\x1bS")
+  Stdin.after(2s, "q")
+  expect main() == 0 and Stdout.out.contains("This draft wins!")
+}
+
 test "Ctrl-C isn't a success" {
   run_as_written()
   Stdin.after(1s, "\x03")

@@ -58,6 +58,18 @@ test "a screen of any size can be drawn" (columns: u8, rows: u8) {
   _ = play("1", size: (Int(columns), Int(rows)))
 }
 
+test "a larger window cuts nothing off" (number: u32, wider: u8, taller: u8) {
+  size = (min_columns + wider / 2, min_rows + taller / 8)
+  screen = play("S" + each("", "\r", "?"), size: size, number: number).1
+  expect screen.contains("q quit") and not screen.contains("…")
+}
+
+test "a wider window spells out the reasons that were initials" {
+  expect play("Sll", number: 11).1.contains("A+1 D+2 E-4 F+2 I+2")
+  expect play("Sll", size: (100, 24), number: 11).1
+    .contains("Airships +1, Dikes +2, Elm Groves -4, Fountains +2, Inns +2")
+}
+
 test "the preferences, the votes and their reasons follow each key" {
   expect shows("", "Bill I is empty")
   expect shows("jjj3", "Dentists · · [ $ ] 2 3 +1 -1 +1 veto · law")
