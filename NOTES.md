@@ -1,28 +1,25 @@
 # Notes
 
 ## Open questions about the spec
-- **What is a win?** SPEC.md doesn't say. Here all three bills must pass, no two with exactly the
-  same factions in favor, and the score must reach the session's target.
 - **Should a bill that enacts nothing count toward a win?** Here it does. A bill whose clauses are
   all stuck or unpaid isn't empty, so tempers alone can pass it. At least half of sessions 1 to 300
   can be won that way. In session 2, put the clauses in bills `3 3+ 2 1 1++ 3 3++ 3++ 1++`, where
   `+` is more funding. The alternative is to treat such a bill as empty.
-- **May a clause share a bill with the one that it depends on?** SPEC.md says both "has already
-  passed" and "its bill and everything it depends on pass". Here the stricter reading holds: the
-  other clause must have taken effect in an earlier bill.
-- **What happens over the budget?** Here clauses are paid for bill by bill, from the top of the
-  table down. One that the remaining money can't cover has no effect, and the rest of its bill stands.
 
 ## Rules that must always hold
 1. A faction votes just as the preferences on my screen say, counting only the bills that have
    already passed.
 2. Every member is counted once on each bill, and a bill passes only with more than half of them.
-3. No clause takes effect unless its bill passed, and all that it depends on took effect earlier.
+3. No clause takes effect unless its bill passed, and what it needs took effect in an earlier bill.
 4. I never spend more than the budget.
 5. I score for each promise that takes effect, once, and for nothing else.
-6. Every session that I'm dealt can be won, and the game can show me how.
+6. Each session's number always deals the same session, and the clerk's solution wins it.
 
 ## Other rules that a player would notice
+- A win is all three bills passed, no two with exactly the same factions in favor, and the target
+  reached.
+- Clauses are paid for bill by bill, from the top. One that can't be covered has no effect, and the
+  rest of its bill stands.
 - A chamber has 99 members in five factions. A faction votes as one, and nobody abstains.
 - Funding is lean, fair or lavish. It multiplies a clause's cost, likes and dislikes by 1, 2 or 3,
   and adds 0, 1 or 2 points.
@@ -36,6 +33,6 @@
 - A clue follows that one solution, so it may spoil a draft that was heading for another. Clues cost
   no points, but the results count them, even if they're undone. After all nine, the win is the
   clerk's.
-- A session's number, from 0 to 4294967295, always deals the same session. `n` deals the next
-  number, and drops the draft.
+- Sessions are numbered from 0 to 4294967295. `n` deals the next, and drops the draft. Neither `n`
+  nor `q` asks first.
 - In a window that's too small, the game says so and takes no moves.
