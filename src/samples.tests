@@ -1,5 +1,5 @@
 // Small hand-made cases for the other tests.
-import ./agenda { BillId, Clause, Draft, blank_draft, clause_count }
+import ./agenda { BillId, Clause, Draft, Funding, Placement, blank_draft, clause_count }
 import ./chamber { Chamber }
 import ./faction { Faction, Seats }
 import ./passage { Session }
@@ -30,5 +30,17 @@ pub fn easygoing_session(budget: Size = 99) -> Session {
 pub fn lean_draft(bills: [BillId]) -> Draft {
   var draft = blank_draft
   for id, bill in bills { draft[id].bill = bill }
+  draft
+}
+
+// Reads a draft from each clause's keys, such as "2+" for the second bill with fair funding, or "0"
+// for the shelf.
+pub fn written(keys: Str) -> Draft {
+  var draft = blank_draft
+  for id, word in keys.words().list() {
+    bill = if word[0] == '0' { none } else { some(BillId(Int(word[0] - '1'))) }
+    draft[id] = Placement { bill, funding: Funding.all[word.size - 1] }
+  }
+
   draft
 }

@@ -1,8 +1,9 @@
 // Checks all that the screens say about a draft against a recount of it.
-import ./agenda { BillId, ClauseId, Draft, Funding, Placement, blank_draft }
+import ./agenda { BillId, ClauseId, Draft, Placement, blank_draft }
 import ./generator
 import ./player { Facts, Game, Page }
 import ./recount { Recount, recount }
+import ./samples { written }
 
 const numerals: [Str; 3] = ["I", "II", "III"]
 
@@ -51,12 +52,43 @@ test "three majorities win at the target, even with a promise broken" {
   expect total.fates.count(fate => fate == "law") == kept
 }
 
-// SPEC.md doesn't say whether this should count. See the open questions in NOTES.md.
-test "a bill that enacts nothing can pass on tempers alone, and count toward a win" {
-  total = check_screens(2, written("3 3+ 2 1 1++ 3 3++ 3++ 1++"))
-  expect total.bills[1].promises == [2] and total.fates[2] == "stuck"
-  expect total.majorities() == 3 and total.score == 41 and generator.deal(2).target == 40
+test "a bill of one stuck clause falls, and no temper remembers it" {
+  var game = Game(2, written("3 3+ 2 1 1++ 3 3++ 3++ 1++"))
+  page = game.press("l")
+  expect page.text(0).ends_with("Score 41/40 Majorities 2/3 Spent 27/28")
+  expect page.text(4).starts_with("Colleges") and page.text(4).ends_with("stuck")
+  expect ballots(page, 1) == "· · · · ·" and page.block(15, 20, 35, 45) == ""
+  expect ballots(page, 2) == "veto ✓+1 ✓+4 veto ✓+10"
+  expect page.text(20) == "Ayes (need 50) ✓66 ✗ 0 ✓55 Bill II would enact nothing"
+  expect game.press("\r").text(2) == "Not yet: 8 of 9 promises kept, but all three bills must pass."
 }
+
+test "so does a bill of one unpaid clause" {
+  var game = Game(2, written("0 0 2++ 3++ 0 1++ 1++ 1++ 0"))
+  page = game.press("ll")
+  expect page.text(0).ends_with("Score 25/40 Majorities 2/3 Spent 24/28")
+  expect page.text(5).starts_with("Dovecotes") and page.text(5).ends_with("unpaid")
+  expect page.text(20) == "Ayes (need 50) ✓60 ✓84 ✗ 0 Bill III would enact nothing"
+}
+
+test "nobody vetoes a bill that would enact nothing, and it isn't called empty" {
+  var game = Game(2, written("1 0 0 0 0 0 0 0 0"))
+  page = game.press("")
+  expect page.facts().promises[0].feelings[0] is none and page.text(2).ends_with("stuck")
+  expect ballots(page, 0) == "· · · · ·" and page.block(15, 20, 35, 45) == ""
+  expect page.text(20, 35, 45) == "Bill I would enact nothing"
+  expect game.press("l").text(20, 35, 45) == "Bill II is empty"
+}
+
+test "a stuck deal breaker counts beside a clause that would take effect" {
+  var game = Game(2, written("1 0 0 0 0 0 1 0 0"))
+  page = game.press("")
+  expect page.text(2).ends_with("stuck") and ballots(page, 0) == "veto ✗ 0 ✓+2 ✗ 0 ✗ 0"
+  expect page.text(20, 35, 45) == "Bill I falls, 22 to 77"
+}
+
+// Reads the five factions' votes on one bill.
+fn ballots(page: Page, bill: Int) -> Text { page.block(15, 20, 18 + 5 * bill, 5) }
 
 // This is why `a_better_offer_keeps_a_vote` compares two bills after the same history.
 test "a liked clause can lose a vote, if it's taken from an earlier bill" {
@@ -69,16 +101,6 @@ test "a liked clause can lose a vote, if it's taken from an earlier bill" {
   // The Boots gain 1 from the Apiaries, but lose the 2 that they had for backing Bill I.
   draft[0].bill = 1
   expect check_screens(3, draft).bills[1].votes[boots] == :opinion(0)
-}
-
-// Reads a draft from each clause's keys, such as "2+" for the second bill with fair funding.
-fn written(keys: Str) -> Draft {
-  var draft = blank_draft
-  for id, word in keys.words().list() {
-    draft[id] = Placement { bill: BillId(Int(word[0] - '1')), funding: Funding.all[word.size - 1] }
-  }
-
-  draft
 }
 
 fn check_screens(number: u32, draft: Draft) -> Recount {
