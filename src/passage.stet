@@ -42,6 +42,13 @@ data StatuteBook {
 pub fn hold_votes(session: Session, draft: Draft) -> Outcome {
   claim never panics
 
+  // Every bill that passes enacts at least one promise.
+  claim every at, reading in result.readings {
+    if reading.passed() {
+      any id in 0..clause_count { result.is_law[id] and draft[id].bill == some(at) }
+    }
+  }
+
   // A clause takes effect only if its bill passed, and what it needs took effect in an earlier one.
   claim every id in 0..clause_count {
     if result.is_law[id] { is_cleared(session, draft, result, id) }

@@ -66,7 +66,7 @@ fn Recount.count_votes(self, facts: Facts, ids: [Int]) -> Count {
 }
 
 fn Recount.vote(self, facts: Facts, ids: [Int], at: Int) -> Vote {
-  if ids.is_empty() { return :nothing_to_vote_on }
+  if ids.all(id => @is_moot(id)) { return :nothing_to_vote_on }
 
   var sum = @mood(facts.blocs[at], @bills.size)
   for id in ids {

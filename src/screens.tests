@@ -172,7 +172,7 @@ fn check_votes(page: Page, facts: Facts, total: Recount, bill: Int) {
 
 fn reasons(facts: Facts, total: Recount, bill: Int, at: Int) -> Text {
   count = total.bills[bill]
-  if count.promises.is_empty() { return "" }
+  if count.votes[at] is :nothing_to_vote_on { return "" }
 
   // Each reason in full, and in brief.
   var said = List<(Text, Text)>()
@@ -217,6 +217,7 @@ table temper(after_backing: Int, after_opposing: Int) -> Str {
 fn verdict(total: Recount, bill: Int) -> Text {
   count = total.bills[bill]
   if count.promises.is_empty() { return "is empty" }
+  if count.promises.all(id => total.is_moot(id)) { return "would enact nothing" }
   if not count.passes() { return "falls, {count.ayes} to {count.noes}" }
   earlier = total.bills[..bill].find_where(past => past.backers == count.backers)
     else return "passes, {count.ayes} to {count.noes}"
