@@ -1,11 +1,5 @@
 # Notes
 
-## Open questions about the spec
-- **Should a bill that enacts nothing count toward a win?** Here it does. A bill whose clauses are
-  all stuck or unpaid isn't empty, so tempers alone can pass it. At least half of sessions 1 to 300
-  can be won that way. In session 2, put the clauses in bills `3 3+ 2 1 1++ 3 3++ 3++ 1++`, where
-  `+` is more funding. The alternative is to treat such a bill as empty.
-
 ## Rules that must always hold
 1. A faction votes just as the preferences on my screen say, counting only the bills that have
    already passed.
@@ -14,6 +8,7 @@
 4. I never spend more than the budget.
 5. I score for each promise that takes effect, once, and for nothing else.
 6. Each session's number always deals the same session, and the clerk's solution wins it.
+7. Every bill that passes enacts at least one promise.
 
 ## Other rules that a player would notice
 - A win is all three bills passed, no two with exactly the same factions in favor, and the target
@@ -23,8 +18,11 @@
 - A chamber has 99 members in five factions. A faction votes as one, and nobody abstains.
 - Funding is lean, fair or lavish. It multiplies a clause's cost, likes and dislikes by 1, 2 or 3,
   and adds 0, 1 or 2 points.
-- A clause that's stuck or unpaid costs nothing, sways nobody and unlocks nothing, but it's still a
-  deal breaker, and its bill is still put to the vote.
+- A clause that's stuck or unpaid costs nothing, sways nobody and unlocks nothing. It's still a deal
+  breaker, if its bill has a clause that would take effect.
+- A bill whose clauses are all stuck or unpaid is voted on as an empty one is. Every faction shows a
+  dot and gives no reasons, it falls with 0 ayes, and no temper remembers it. The screen says that
+  it "would enact nothing", and that a bill with no clauses "is empty".
 - A deal breaker ("veto") loses that faction's votes, and the others can still pass the bill.
 - A bill that repeats an earlier majority still passes and scores, but the draft doesn't win.
 - Each session has three clauses that need another, and four deal breakers.

@@ -57,9 +57,9 @@ pub fn Faction.mood(self, history: History) -> Int {
 }
 
 pub type Ballot =
-  | weighed(Int)  // The sum of each clause's appeal and the faction's mood.
-  | vetoed        // The bill has a deal breaker.
-  | empty_bill
+  | weighed(Int)      // The sum of each clause's appeal and the faction's mood.
+  | vetoed            // The bill has a deal breaker.
+  | nothing_to_enact  // The bill has no clauses, or they're all stuck or unpaid.
 
 pub fn Ballot.is_aye(self) -> Bool { self is :weighed(opinion) and opinion > 0 }
 
@@ -69,14 +69,15 @@ pub fn Faction.vote(self, bill: Bill, history: History) -> Ballot {
     every id in 0..clause_count { @stances[id] is not :deal_breaker or bill[id] is :absent }
   }
 
-  // Nor does any mood buy its vote for an empty bill.
+  // Nor does any mood buy its vote for a bill that would enact nothing.
   claim if result.is_aye() {
-    any id in 0..clause_count { bill[id] is not :absent }
+    any id in 0..clause_count { bill[id] is :live(_) }
   }
 
-  claim (result is :empty_bill) == every id in 0..clause_count { bill[id] is :absent }
+  claim (result is :nothing_to_enact) == every id in 0..clause_count { bill[id] is not :live(_) }
   claim (result is :vetoed)
-    == any id in 0..clause_count { @stances[id] is :deal_breaker and bill[id] is not :absent }
+    == (result is not :nothing_to_enact
+      and any id in 0..clause_count { @stances[id] is :deal_breaker and bill[id] is not :absent })
   claim if result is :weighed(sum) {
     result.is_aye() == (sum > 0)
       and sum
@@ -85,7 +86,7 @@ pub fn Faction.vote(self, bill: Bill, history: History) -> Ballot {
           + history.noes * @temper.after_no
   }
 
-  if bill.all(standing => standing is :absent) { return :empty_bill }
+  if bill.all(standing => standing is not :live(_)) { return :nothing_to_enact }
 
   var opinion = @mood(history)
   for id in 0..clause_count {
@@ -97,15 +98,15 @@ pub fn Faction.vote(self, bill: Bill, history: History) -> Ballot {
 }
 
 // After the same history, giving a faction more of what it likes, or less of what it dislikes,
-// never loses its vote. Read from `better` to `bill`, this also says that the opposite never wins
-// it.
+// never loses its vote, so long as there's still something to enact. Read from `better` to `bill`,
+// this also says that the opposite never wins it.
 pub proof fn a_better_offer_keeps_a_vote(
   bloc: Faction,
   history: History,
   bill: Bill,
   better: Bill,
 ) {
-  require any id in 0..clause_count { better[id] is not :absent }
+  require any id in 0..clause_count { better[id] is :live(_) }
   require every id in 0..clause_count {
     match bloc.stances[id] {
       :deal_breaker => better[id] is :absent

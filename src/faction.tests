@@ -39,6 +39,7 @@ test "each temper remembers earlier bills in its own way" {
   expect ballot([:live(:lean)], :sated, History { ayes: 1 }) == :weighed(0)
 }
 
-test "not even loyalty gets a vote for an empty bill" {
-  expect not ballot([], :loyal, History { ayes: 2 }).is_aye()
+test "not even loyalty gets a vote for a bill that would enact nothing" {
+  standing = each(Standing.absent, Standing.blocked, Standing.unpaid)
+  expect ballot([standing, standing, standing], :loyal, History { ayes: 2 }) == :nothing_to_enact
 }

@@ -17,7 +17,7 @@ pub fn show(target: Size) {
     )
     topic(
       "Votes",
-      "A faction adds up its column for the bill's clauses and the bills already passed, and votes aye if that's above 0. If its column says veto for any clause in the bill, that faction votes no. Nobody votes for a bill with no clauses.",
+      "A faction adds up its column for the bill's clauses and the bills already passed, and votes aye if that's above 0. If its column says veto for any clause in the bill, that faction votes no. Nobody votes for a bill with no clauses, or with only stuck or unpaid ones.",
     )
     topic(
       "Funding",

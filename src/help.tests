@@ -11,9 +11,9 @@ fn rules() -> Text {
 
 // These two have no `else`, so a new way to vote, or to hold up a clause, needs a rule too.
 table rule_for_ballot(ballot: Ballot) -> Str {
-  :weighed(_) => "the bill's clauses and the bills already passed, and votes aye if that's above 0."
-  :vetoed     => "veto for any clause in the bill, that faction votes no."
-  :empty_bill => "Nobody votes for a bill with no clauses."
+  :weighed(_)       => "the bill's clauses and the bills already passed, and votes aye if that's above 0."
+  :vetoed           => "veto for any clause in the bill, that faction votes no."
+  :nothing_to_enact => "Nobody votes for a bill with no clauses, or with only stuck or unpaid ones."
 }
 
 table rule_for_standing(standing: Standing) -> Str? {
@@ -41,5 +41,5 @@ test "the help says why an empty bill falls, though a majority is in the mood fo
   expect page.text(15, 0, 23) == "Lamps 29 ✓+1" and lamps.after_backing == 1
   expect page.text(16, 0, 23) == "Bells 24 ✗-2" and bells.after_opposing == 2
   expect page.text(20) == "Ayes (need 50) ✓66 ✗ 0 ✗ 0 Bill II is empty"
-  expect rules().contains("Nobody votes for a bill with no clauses.")
+  expect rules().contains(rule_for_ballot(:nothing_to_enact))
 }

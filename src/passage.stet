@@ -135,6 +135,10 @@ fn StatuteBook.consider(edit self, session: Session, draft: Draft, bill_id: Bill
 
   claim result.cost == cost_of_bill(session, draft, result.bill)
   claim result.histories == old @histories and is_fair_vote(session.chamber, result)
+  claim if result.passed() {
+    any id in 0..clause_count { result.bill[id] is :live(_) }
+  }
+
   claim if result.passed() { is_enacted(old self, result, self) } else { self == old self }
   claim @spent == cost_of_laws(session, draft, @is_law) <= session.budget
 
@@ -195,7 +199,7 @@ fn StatuteBook.draw_up(self, session: Session, draft: Draft, bill_id: BillId) ->
 fn poll(chamber: Chamber, bill: Bill, histories: [History; faction_count]) -> Ballots {
   claim every id in 0..faction_count { result[id] == chamber[id].vote(bill, histories[id]) }
 
-  var ballots: Ballots = [:empty_bill; faction_count]
+  var ballots: Ballots = [:nothing_to_enact; faction_count]
   for id, bloc in chamber { ballots[id] = bloc.vote(bill, histories[id]) }
   ballots
 }

@@ -9,7 +9,7 @@ data Reason { full: Text, brief: Text, style: Style }
 // Names the clauses by their initials if their titles wouldn't fit in `width` columns.
 pub fn explain(session: Session, reading: Reading, id: FactionId, width: Int) -> List<Run> {
   reasons = match reading.ballots[id] {
-    :empty_bill => return []
+    :nothing_to_enact => return []
     :vetoed => deal_breakers(session, reading, id)
     :weighed(_) => pros_and_cons(session, reading, id)
   }

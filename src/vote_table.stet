@@ -45,7 +45,7 @@ pub fn show(session: Session, outcome: Outcome, current: BillId, columns: Size) 
 
 fn ballot_cell(ballot: Ballot) {
   match ballot {
-    :empty_bill => cell("  ·", bill_width, look.muted)
+    :nothing_to_enact => cell("  ·", bill_width, look.muted)
     :vetoed => cell(" veto", bill_width, look.bad)
     :weighed(opinion) => vote_cell(ballot.is_aye(), look.signed(opinion))
   }
@@ -60,8 +60,10 @@ fn verdict(outcome: Outcome, bill: BillId) -> (Text, Style) {
   reading = outcome.readings[bill]
   name = "Bill {numerals[bill]}"
   count = "{reading.division.ayes} to {reading.division.noes}"
-  if reading.ballots.has(:empty_bill) {
+  if reading.bill.all(standing => standing is :absent) {
     ("{name} is empty", look.muted)
+  } else if reading.ballots.has(:nothing_to_enact) {
+    ("{name} would enact nothing", look.warning)
   } else if not reading.passed() {
     ("{name} falls, {count}", look.bad)
   } else if repeated_majority(outcome, bill) is some(earlier) {
