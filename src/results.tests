@@ -1,6 +1,7 @@
 import ./agenda { Draft, blank_draft }
 import ./generator
 import ./player { Game }
+import ./samples { written }
 
 test "a win counts the clues taken, even if undone, and all nine make it the clerk's" {
   (clues, said) = each(
@@ -10,6 +11,20 @@ test "a win counts the clues taken, even if undone, and all nine make it the cle
   )
   var game = Game(3, generator.deal(3).solution)
   expect game.press("0cuuj".repeat(clues) + "\r").text(2) == said
+}
+
+test "my own win is still mine after I've looked at the solution and undone that" {
+  var game = Game(2, written("3 3+ 2 1 1++ 1 3++ 3+ 1++"))
+  expect game.press("\r").text(2) == "You win! 9 of 9 promises kept, for 43 points, with no clues."
+  expect game.press("S").text(2) == "The clerk saves the day: 9 of 9 promises kept, for 42 points."
+  expect game.press("\ru\r").text(2)
+    == "You win! 9 of 9 promises kept, for 43 points, with 9 clues."
+}
+
+test "the clerk's draft is my win if I find it with no clue" {
+  var game = Game(2, written("3 2++ 2 2 1+ 1+ 3+ 1 1++"))
+  expect game.app.draft == game.app.puzzle.solution
+  expect game.press("\r").text(2) == "You win! 9 of 9 promises kept, for 42 points, with no clues."
 }
 
 test "the clerk gets no credit for a draft that loses" {
