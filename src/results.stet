@@ -54,6 +54,18 @@ fn headline(app: App, outcome: Outcome) -> Text {
   // The player is told of a win just when there is one.
   claim result.starts_with("Not yet") == not is_win(outcome, app.puzzle.target)
 
+  // The clerk is credited only with the clerk's own draft, and only once the player has seen it
+  // all.
+  claim result.starts_with("The clerk")
+    == (is_win(outcome, app.puzzle.target)
+      and app.advice_count() == clause_count
+      and every id in 0..clause_count { app.draft[id] == app.puzzle.solution[id] })
+
+  // Any other win is the player's.
+  claim if is_win(outcome, app.puzzle.target) {
+    result.starts_with("The clerk") or result.starts_with("You win!")
+  }
+
   kept = "{outcome.is_law.count(is_law => is_law)} of {clause_count} promises kept"
   if is_win(outcome, app.puzzle.target) {
     clues = app.advice_count()
