@@ -9,6 +9,7 @@
 5. I score for each promise that takes effect, once, and for nothing else.
 6. Each session's number always deals the same session, and the clerk's solution wins it.
 7. Every bill that passes enacts at least one promise.
+8. The clerk is credited only with the clerk's own draft.
 
 ## Other rules that a player would notice
 - A win is all three bills passed, no two with exactly the same factions in favor, and the target
@@ -29,8 +30,9 @@
 - The clerk's solution keeps all nine promises, spends the whole budget and beats the target by 2.
   It isn't always the best draft, and a win needn't keep every promise.
 - A clue follows that one solution, so it may spoil a draft that was heading for another. Clues cost
-  no points, but the results count them, even if they're undone. After all nine, the win is the
-  clerk's.
+  no points, but the results count them, even if they're undone.
+- "The clerk saves the day" only if I've seen all nine clues and the draft is exactly the clerk's,
+  in every bill and funding. Any other win says "You win!", with the number of clues, which may be 9.
 - Sessions are numbered from 0 to 4294967295. `n` deals the next, and drops the draft. Neither `n`
   nor `q` asks first.
 - In a window that's too small, the game says so and takes no moves.

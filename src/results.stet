@@ -69,7 +69,7 @@ fn headline(app: App, outcome: Outcome) -> Text {
   kept = "{outcome.is_law.count(is_law => is_law)} of {clause_count} promises kept"
   if is_win(outcome, app.puzzle.target) {
     clues = app.advice_count()
-    if clues == clause_count {
+    if clues == clause_count and app.draft == app.puzzle.solution {
       return "The clerk saves the day: {kept}, for {outcome.score} points."
     }
 

@@ -3,7 +3,7 @@ import ./generator
 import ./player { Game }
 import ./samples { written }
 
-test "a win counts the clues taken, even if undone, and all nine make it the clerk's" {
+test "a win counts the clues taken, even if undone, and all nine make the clerk's draft the clerk's win" {
   (clues, said) = each(
     (1, "You win! 9 of 9 promises kept, for 48 points, with 1 clue."),
     (8, "You win! 9 of 9 promises kept, for 48 points, with 8 clues."),
