@@ -2,6 +2,7 @@
 import sockets { FakeSignals }
 import system { FakeEnv, FakeLog, FakeStdin, FakeStdout }
 import unix { FakeTerminal }
+import extra/tui
 
 with Env = FakeEnv.new(),
   Log = FakeLog.new(),
@@ -70,4 +71,29 @@ test "with no number, the session varies" {
   }
 
   expect outputs.size == 3
+}
+
+test "the game fills its window, up to 1000 columns and 1000 rows" {
+  run_as_written()
+  side = each(80, 999, 1000, 1001, 65535)
+  (columns, rows) = each((side, 24), (80, side))
+  if each(false, true) {
+    Terminal.after(1s, columns, rows)
+    Signals.after(1s, :winch)
+  } else {
+    Terminal.columns = columns
+    Terminal.rows = rows
+  }
+
+  Stdin.after(2s, "q")
+  expect main() == 0
+
+  // Replay all but the leaving of the screen, on a terminal with room for one column and row too
+  // many.
+  var screen = tui.Pane.new(min(columns, 1001), min(rows, 1001), 0)
+  _ = screen.push(Stdout.out.cut_bytes("\x1b[?1049l").0)
+  frame = screen.frame(0)
+  title_bar = frame.runs()[0].filter(run => run.style.reverse).map(run => run.text).join("")
+  expect title_bar.size == min(columns, 1000) and title_bar.contains("Spent")
+  expect frame.text().lines().find_where(line => line.contains("q quit")) == min(rows, 1000) - 1
 }
