@@ -22,13 +22,31 @@ const random_sessions = 99_999
 // How long the program has to finish after a signal such as SIGTERM.
 const time_to_stop = 5s
 
+// Every cell of a frame takes time and memory, and a terminal can report 65535 by 65535.
+const max_columns = 1000
+const max_rows = 1000
+
+// Passes a larger window off as one of the largest size. The UI asks again after each resize.
+type CappedWindow {}
+
+CappedWindow is ScreenIo {
+  fn size(self) -> (Int, Int) {
+    (columns, rows) = ScreenIo.size()
+    (min(columns, max_columns), min(rows, max_rows))
+  }
+
+  forward palette, is_full_screen, hold, release, draw, write, read, wait_for_resize, suspend
+}
+
 // Takes over the terminal, runs the view until it ends, and then puts the terminal back.
 fn run_on_screen(edit app: App) -> ui.Ending {
   (ending, received) = terminal.full_screen(time_to_stop, screen => with ScreenIo = screen.io() {
     options = ui.Options { uses_mouse: false, uses_alt: false }
-    ui.run(edit app, options, (edit draft, edit provider) => with ui.View = edit provider {
-      view.show(edit draft)
-    })
+    with ScreenIo = CappedWindow {} {
+      ui.run(edit app, options, (edit draft, edit provider) => with ui.View = edit provider {
+        view.show(edit draft)
+      })
+    }
   })
 
   // If a signal stopped the program, it exits by that signal once main has returned.
