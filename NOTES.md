@@ -10,6 +10,7 @@
 6. Each session's number always deals the same session, and the clerk's solution wins it.
 7. Every bill that passes enacts at least one promise.
 8. The clerk is credited only with the clerk's own draft.
+9. Each key that a screen names does there what the screen says.
 
 ## Other rules that a player would notice
 - A win is all three bills passed, no two with exactly the same factions in favor, and the target
@@ -35,4 +36,6 @@
   in every bill and funding. Any other win says "You win!", with the number of clues, which may be 9.
 - Sessions are numbered from 0 to 4294967295. `n` deals the next, and drops the draft. Neither `n`
   nor `q` asks first.
+- The help's table lists the keys for drafting, and they work once the help is closed. Its bottom
+  line has the keys for the help itself.
 - In a window that's too small, the game says so and takes no moves.

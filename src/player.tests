@@ -30,6 +30,8 @@ pub fn Game.press(edit self, keys: Str) -> Page {
   }
 }
 
+pub fn Game.has_quit(self) -> Bool { @session.has_quit() }
+
 pub type Page { lines: List<List<Char>>, pub runs: List<List<Run>> }
 
 // Reads a part of one row. Each run of spaces is read as one, and those at the ends are dropped.

@@ -40,6 +40,7 @@ test "funding and the cursor stop at their ends" {
 test "a small window says what it needs, and takes no moves" {
   (app, screen) = play("1", size: each((79, 24), (80, 23)))
   expect screen.contains("needs 80 columns") and app.draft[0].bill is none
+  expect screen.words().list().join(" ").contains("press q to quit")
 }
 
 test "q quits from every screen, and from a small window" {

@@ -1,0 +1,136 @@
+// Reads the keys that each screen names, presses them, and checks that they do what it says.
+import ./agenda { BillId }
+import ./app { App, Screen }
+import ./look
+import ./player { Game, Page }
+import ./samples { written }
+
+// A key or several, and the words beside them.
+data Hint { label: Text, action: Text }
+
+// Labels are in the accent color, on the bottom line and in the help's table.
+fn hints(page: Page, top: Int, end: Int) -> List<Hint> {
+  var found = List<Hint>()
+  for row in page.runs[top..end] {
+    for at, run in row {
+      if run.style == look.accent {
+        found.push(Hint { label: run.text.trim(), action: row[at + 1].text.trim() })
+      }
+    }
+  }
+
+  found
+}
+
+fn bottom_line(page: Page) -> List<Hint> { hints(page, 23, 24) }
+
+fn help_table() -> List<Hint> {
+  var game = game_on(:help)
+  hints(game.press(""), 0, 23)
+}
+
+// The cursor is on Bill II and the Eel Farms, which have fair funding and are in the bill that's
+// given. There's room to move and to fund both ways, and a move to undo.
+fn game_on(screen: Screen, bill: BillId = 0) -> Game {
+  var game = Game(2, written("0 0 0 0 {bill + 1}+ 0 0 0 0"))
+  _ = game.press("jjjjl")
+  _ = game.press(match screen {
+    :help => "?"
+    :drafting => ""
+    :results => "\r"
+  })
+
+  game
+}
+
+// What a terminal sends for each key that a label names. Arrows are in the order of h, j, k and l.
+fn keys_named(label: Str) -> List<Text> {
+  match label {
+    "arrows" | "↕↔" => ["\x1b[D", "\x1b[B", "\x1b[A", "\x1b[C"]
+    "Enter" => ["\r"]
+    "Space" => [" "]
+    else => label.words().map(word => Text(word))
+  }
+}
+
+// Does what the words promise of a label's nth key. New words fail until they're given a meaning.
+fn do_as_said(edit app: App, action: Str, nth: Int) {
+  match action {
+    "move" => app.move_cursor(down: [0, 1, -1, 0][nth], right: [-1, 0, 0, 1][nth])
+    "bill" | "put the clause in that bill" => app.put_in(BillId(nth))
+    "put it here, or take it out" => app.toggle()
+    "shelve it" => app.shelve()
+    "fund" | "fund it more, or less" => if nth == 0 { app.fund_more() } else { app.fund_less() }
+    "undo" => app.undo()
+    "clue" | "clue: the clerk places it" => app.ask_clerk()
+    "show a solution" | "show the clerk's solution" => app.show_solution()
+    "vote" | "call the vote" => app.screen = :results
+    "help" | "these rules" => app.screen = :help
+    "draft the bills" | "keep drafting" => app.screen = :drafting
+    "next session" => app.next_session()
+    "quit" => {}
+    else => panic("no meaning is known for {action}")
+  }
+}
+
+fn check_hint(screen: Screen, hint: Hint) {
+  // Other keys may follow the words, as in "move (or h j k l)".
+  (action, others) = hint.action.cut_text(" (or ")
+  if others is some(label) {
+    check_hint(screen, Hint { label: label.trim_suffix(")"), action })
+  }
+
+  // Space and 0 do the same to a clause that's under the cursor, and Space and 2 to one that isn't.
+  for bill in 0..2 {
+    for nth, key in keys_named(hint.label) {
+      var game = game_on(screen, bill), promised = copy game.app
+      do_as_said(edit promised, action, nth)
+      _ = game.press(key)
+      expect game.app == promised and game.has_quit() == (action == "quit")
+    }
+  }
+}
+
+test "each key on a screen's bottom line does there what the line says" {
+  (screen, count) = each((Screen.help, 2), (Screen.drafting, 8), (Screen.results, 4))
+  var game = game_on(screen)
+  named = bottom_line(game.press(""))
+  expect game.app.screen == screen and named.size == count
+  for hint in named { check_hint(screen, hint) }
+}
+
+test "each key in the help's table does what it says, while drafting" {
+  expect help_table().size == 10
+  for hint in help_table() { check_hint(:drafting, hint) }
+}
+
+fn key_for(named: [Hint], action: Str) -> Text {
+  hint = named.first_where(hint => hint.action == action) else panic("no key is named for {action}")
+  keys_named(hint.label)[0]
+}
+
+test "the key that the drafting screen names for undo takes back a move" {
+  var game = game_on(:drafting)
+  before = game.app.draft
+  _ = game.press(key_for(bottom_line(game.press("3")), "undo"))
+  expect game.app.draft == before
+}
+
+test "the key that the results name for the next session deals it" {
+  var game = game_on(:results)
+  key = key_for(bottom_line(game.press("")), "next session")
+  expect game.press(key).text(0).starts_with("BUNDLE THE BILLS #3 ")
+}
+
+test "the key that the help names for the solution leaves the clerk's draft in the table" {
+  var game = game_on(:drafting)
+  _ = game.press(key_for(help_table(), "show the clerk's solution"))
+  expect game.app.draft == written("3 2++ 2 2 1+ 1+ 3+ 1 1++")
+}
+
+test "the key that a winning draft's line names calls the vote" {
+  var game = game_on(:drafting)
+  line = game.press("S").text(22)
+  [_, _, _, "Press", label, "to", "call", ..] = line.words().list() else panic("it says {line}")
+  expect game.press(keys_named(label)[0]).text(2).starts_with("The clerk saves the day")
+}
