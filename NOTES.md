@@ -11,6 +11,10 @@
 7. Every bill that passes enacts at least one promise.
 8. The clerk is credited only with the clerk's own draft.
 9. Each key that a screen names does there what the screen says.
+10. Pressing `W` again and again beats my best so far in just the number of changes that the whip
+    first named, and no fewer would do.
+11. Some draft wins with the best possible score, and none wins with more.
+12. "You win!" never hides a clue or a tip that I've had in that session.
 
 ## Other rules that a player would notice
 - A win is all three bills passed, no two with exactly the same factions in favor, and the target
@@ -33,9 +37,28 @@
 - A clue follows that one solution, so it may spoil a draft that was heading for another. Clues cost
   no points, but the results count them, even if they're undone.
 - "The clerk saves the day" only if I've seen all nine clues and the draft is exactly the clerk's,
-  in every bill and funding. Any other win says "You win!", with the number of clues, which may be 9.
-- Sessions are numbered from 0 to 4294967295. `n` deals the next, and drops the draft. Neither `n`
-  nor `q` asks first.
+  in every bill and funding. Any other win says "You win!", with the number of clues, which may be 9,
+  and of tips. It leaves out a count of 0, and says "with no clues" if both are.
+- The best so far is the highest score of any winning draft that has stood in the table this
+  session, whoever made it, voted on or not. Undoing doesn't lower it. `b` brings back the first
+  draft that reached it, as one move, and leaves the cursor alone. Before any win it does nothing.
+- The results always give the best so far, or "none", and the best possible. The drafting screen
+  says when a draft wins with the best possible.
+- A change gives one clause another bill, another funding or both, or shelves it. A shelved clause's
+  funding doesn't matter, and the whip leaves it as it was.
+- The whip's goal is the winning draft that's the fewest changes from mine, of those that beat the
+  best so far, even with shelved, stuck or unpaid clauses. A tie goes to the higher score, and then
+  by the topmost clause in which the two differ: the shelf, the earlier bill, the lower funding.
+- The whip's clause is the topmost in which my draft differs from the goal. `w` moves the cursor to
+  its row. `W` changes it, as one move, and the cursor goes to its bill too unless it's shelved.
+- The whip's words take the line above the keys, even over a winning draft, until the draft, the
+  cursor or the screen changes. A key that changes none of them leaves the words, as a resize does.
+- Advice from `w` or `W` is one tip, and asking again is free until the draft changes. Any move that
+  `u` could undo changes it, even funding a shelved clause, and so does `u`. Being told that nothing
+  is better is free. Tips cost no points, and undoing doesn't uncount them.
+- In any session, starting and every key take under a second, and moving and drafting are instant.
+- Sessions are numbered from 0 to 4294967295. `n` deals the next, and drops the draft, the clues,
+  the tips and the best so far. Neither `n` nor `q` asks first.
 - The help's table lists the keys for drafting, and they work once the help is closed. Its bottom
   line has the keys for the help itself.
 - In a window that's too small, the game says so and takes no moves.
