@@ -6,6 +6,8 @@ import ./puzzle { Puzzle, is_win }
 
 pub type Screen = help | drafting | results
 
+pub data Win { draft: Draft, score: Size }
+
 pub type App {
   pub screen: Screen = :drafting,
   pub readonly number: u32,
@@ -17,6 +19,8 @@ pub type App {
   // The clauses whose place in the solution the player has seen. Undoing doesn't unsee them.
   advised: [Bool; clause_count] = [false; clause_count],
   earlier_drafts: List<Draft> = [],
+  // The first draft to win with the highest score so far. Undoing doesn't lower it.
+  pub readonly best: Win? = none,
 }
 
 pub fn App.new(number: u32) -> App { App { number, puzzle: generator.deal(number) } }
@@ -82,6 +86,10 @@ pub fn App.undo(edit self) {
   if @earlier_drafts.pop() is some(draft) { @draft = draft }
 }
 
+pub fn App.restore_best(edit self) {
+  if @best is some(best) { @redraft(best.draft) }
+}
+
 fn App.place(edit self, placement: Placement) {
   var draft = copy @draft
   draft[@clause] = placement
@@ -91,4 +99,14 @@ fn App.place(edit self, placement: Placement) {
 fn App.redraft(edit self, draft: Draft) {
   if draft != @draft { @earlier_drafts.push(@draft) }
   @draft = draft
+
+  outcome = @outcome()
+  if is_win(outcome, @puzzle.target) and outcome.score >= @score_to_reach() {
+    @best = Win { draft, score: outcome.score }
+  }
+}
+
+// The lowest score with which a win would beat the best so far.
+fn App.score_to_reach(self) -> Int {
+  if @best is some(best) { best.score + 1 } else { 0 }
 }

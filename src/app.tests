@@ -1,25 +1,27 @@
 import random
 import ./player { Game }
+import ./samples { written }
 
 // Each move has a key and a second key, which is the same if it has only one.
-table Move    | key: Str   | other_key: Str {
-  up          | "k"        | "\x1b[A"
-  down        | "j"        | "\x1b[B"
-  left        | "h"        | "\x1b[D"
-  right       | "l"        | "\x1b[C"
-  first_bill  | "1"        | "1"
-  second_bill | "2"        | "2"
-  third_bill  | "3"        | "3"
-  shelve      | "0"        | "\x7f"
-  toggle      | " "        | " "
-  more        | "+"        | "="
-  less        | "-"        | "_"
-  undo        | "u"        | "u"
-  clue        | "c"        | "c"
-  solve       | "S"        | "S"
+table Move    | key: Str    | other_key: Str {
+  up          | "k"         | "\x1b[A"
+  down        | "j"         | "\x1b[B"
+  left        | "h"         | "\x1b[D"
+  right       | "l"         | "\x1b[C"
+  first_bill  | "1"         | "1"
+  second_bill | "2"         | "2"
+  third_bill  | "3"         | "3"
+  shelve      | "0"         | "\x7f"
+  toggle      | " "         | " "
+  more        | "+"         | "="
+  less        | "-"         | "_"
+  undo        | "u"         | "u"
+  best        | "b"         | "b"
+  clue        | "c"         | "c"
+  solve       | "S"         | "S"
   // These open another screen, press keys that do nothing there, and come back.
-  read_help   | "?1cSun\r" | "?+j?"
-  call_vote   | "\r1cu\r"  | "\r+j "
+  read_help   | "?1cSubn\r" | "?+j?"
+  call_vote   | "\r1cub\r"  | "\r+j "
 }
 
 // A plain model of the game in progress. The last of `drafts` is the one on the table.
@@ -28,11 +30,18 @@ data Model {
   clause: Int = 0,
   bill: Int = 0,
   clues: Set<Int> = Set(),
+  // Each winning draft that has stood in the table, in order.
+  wins: List<Win> = [],
 }
 
 fn Model.draft(self) -> Draft { @drafts[@drafts.size - 1] }
 
-fn Model.make(edit self, move: Move, solution: Draft) {
+fn Model.best(self) -> Win? {
+  highest = try @wins.map(win => win.score).max()
+  @wins.first_where(win => win.score == highest)
+}
+
+fn Model.make(edit self, move: Move, puzzle: Puzzle) {
   if move is :undo {
     if @drafts.size > 1 { _ = @drafts.pop() }
     return
@@ -52,12 +61,13 @@ fn Model.make(edit self, move: Move, solution: Draft) {
     :toggle => row.bill = if row.bill == some(BillId(@bill)) { none } else { BillId(@bill) }
     :more => row.funding = if row.funding is :lean { :fair } else { :lavish }
     :less => row.funding = if row.funding is :lavish { :fair } else { :lean }
+    :best => if @best() is some(best) { draft = best.draft }
     :clue => {
-      row = solution[@clause]
+      row = puzzle.solution[@clause]
       _ = @clues.add(@clause)
     }
     :solve => {
-      draft = solution
+      draft = puzzle.solution
       for id in 0..9 { _ = @clues.add(id) }
     }
     :undo | :read_help | :call_vote => {}
@@ -68,6 +78,8 @@ fn Model.make(edit self, move: Move, solution: Draft) {
   }
 
   if draft != @draft() { @drafts.push(draft) }
+  outcome = hold_votes(puzzle.session, draft)
+  if is_win(outcome, puzzle.target) { @wins.push(Win { draft, score: outcome.score }) }
 }
 
 test "the keys agree with a plain model" (number: u32, moves: [(Move, Bool); 30]) {
@@ -88,10 +100,35 @@ fn check_moves(number: u32, moves: [(Move, Bool)]) {
   var game = Game(number, blank_draft), model = Model {}
   for (move, is_other_key) in moves {
     page = game.press(if is_other_key { move.other_key } else { move.key })
-    model.make(move, puzzle.solution)
+    model.make(move, puzzle)
     expect game.app.draft == model.draft() and game.app.advice_count() == model.clues.size
+    expect game.app.best == model.best()
     expect game.app.puzzle == puzzle and game.app.screen == :drafting
     expect page.text(2 + model.clause, 0, 2) == ">"
     expect page.text(2 + model.clause, 18 + 5 * model.bill, 5).starts_with("[")
   }
+}
+
+test "b does nothing before any win" {
+  var game = Game(2, written("1 2+ 0 1 1++ 2 2++ 3++ 1++"))
+  before = game.app
+  _ = game.press("b")
+  expect game.app == before
+}
+
+test "b brings back the first draft to reach the best score, as one move" {
+  var game = Game(2, blank_draft)
+  _ = game.press("Sj-jjj+")
+  mine = written("3 2+ 2 2 1++ 1+ 3+ 1 1++")
+  expect game.app.draft == mine and game.app.outcome().score == 42
+  expect game.press("b\r").text(2)
+    == "The clerk saves the day: 9 of 9 promises kept, for 42 points."
+  _ = game.press("\ru")
+  expect game.app.draft == mine
+}
+
+test "a better win becomes the best, though it's undone and never voted on" {
+  var game = Game(2, blank_draft)
+  _ = game.press("Sj-jjj+jj2+uuuuub")
+  expect game.app.draft == written("3 2+ 2 2 1++ 1+ 2++ 1 1++")
 }

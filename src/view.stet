@@ -98,6 +98,7 @@ fn drafting_keys(edit app: App) {
   if is_either(:char('+'), '=') { app.fund_more() }
   if is_either(:char('-'), '_') { app.fund_less() }
   if ui.is_pressed(:char('u')) { app.undo() }
+  if ui.is_pressed(:char('b')) { app.restore_best() }
   if ui.is_pressed(:char('c')) { app.ask_clerk() }
   if ui.is_pressed(:char('S')) { app.show_solution() }
   if ui.is_pressed(:enter) { app.screen = :results }
