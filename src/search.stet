@@ -1,6 +1,7 @@
 // Finds the best route to a win, among the billion drafts. It chooses a plan first and then the
 // bills, each a clause at a time, and gives up on a choice as soon as nothing can come of it.
 import ./agenda { Draft, Funding, Placement, blank_draft, clause_count }
+import ./forecast { Appeals, Forecast, appeals_of }
 import ./passage { hold_votes }
 import ./plan { Plan }
 import ./puzzle { Puzzle, is_win }
@@ -38,7 +39,10 @@ fn Search.choose_laws(self, edit best: Route?, plan: Plan, changes: Int, id: Dep
   session = @puzzle.session
   bound = Route { draft: blank_draft, score: plan.score, changes }
   if plan.cost > session.budget or not @is_worth_trying(bound, best) { return }
-  if id == clause_count { return @choose_bills(edit best, plan, bound, 0) }
+  if id == clause_count {
+    appeals = appeals_of(session.chamber, plan)
+    return @choose_bills(edit best, plan, appeals, Forecast(appeals), bound, 0)
+  }
 
   for funding in fundings {
     next = plan.deciding(session, id, funding)
@@ -48,9 +52,18 @@ fn Search.choose_laws(self, edit best: Route?, plan: Plan, changes: Int, id: Dep
 
 // `bound` has the clauses from `id` down on the shelf, and counts only the changes that are
 // certain. So no way of finishing it is better.
-fn Search.choose_bills(self, edit best: Route?, plan: Plan, bound: Route, id: Depth) {
+fn Search.choose_bills(
+  self,
+  edit best: Route?,
+  plan: Plan,
+  appeals: Appeals,
+  forecast: Forecast,
+  bound: Route,
+  id: Depth,
+) {
   session = @puzzle.session
   if not @is_worth_trying(bound, best) or not plan.meets_needs(session, bound.draft) { return }
+  if not forecast.could_win(session.chamber, is_complete: id == clause_count) { return }
   if id == clause_count {
     outcome = hold_votes(session, bound.draft)
     if is_win(outcome, @puzzle.target) and outcome.score == bound.score { best = bound }
@@ -63,7 +76,8 @@ fn Search.choose_bills(self, edit best: Route?, plan: Plan, bound: Route, id: De
     var next = bound
     next.draft[id] = placement
     next.changes += Int(is_change(@mine[id], placement) and not plan.forces_change(@mine, id))
-    @choose_bills(edit best, plan, next, id + 1)
+    outlook = forecast.placing(appeals[id], placement.bill)
+    @choose_bills(edit best, plan, appeals, outlook, next, id + 1)
   }
 }
 

@@ -1,0 +1,79 @@
+// A quick estimate of the votes on a draft that's only partly placed. It errs on the side of hope,
+// so the search can drop a draft that it rules out, and still has to hold the votes on the rest.
+import ./agenda { BillId, ClauseId, bill_count, clause_count }
+import ./chamber { Chamber, faction_count }
+import ./faction { Stance }
+import ./plan { Plan }
+
+// One number for each faction.
+pub type Opinions = [Int; faction_count]
+
+// What each clause of a plan adds to the opinions of whichever bill it goes in.
+pub type Appeals = [Opinions; clause_count]
+
+// This outweighs every other clause, and any mood.
+const veto = -100
+
+pub fn appeals_of(factions: Chamber, plan: Plan) -> Appeals {
+  var appeals: Appeals = [[0; faction_count]; clause_count]
+  for id in 0..clause_count {
+    for at, bloc in factions { appeals[id][at] = appeal_of(bloc.stances[id], plan, id) }
+  }
+
+  appeals
+}
+
+fn appeal_of(stance: Stance, plan: Plan, id: ClauseId) -> Int {
+  if stance is :deal_breaker { return veto }
+  if plan.laws[id] is some(funding) { stance.appeal(:live(funding)) } else { 0 }
+}
+
+// The most that each faction could think of each bill's clauses. Until a clause is placed, those
+// who like it count on it in every bill.
+pub data Forecast { hopes: [Opinions; bill_count] }
+
+pub fn Forecast.new(appeals: Appeals) -> Forecast {
+  var hopes: Opinions = [0; faction_count]
+  for appeal in appeals {
+    for at in 0..faction_count { hopes[at] += max(appeal[at], 0) }
+  }
+
+  Forecast { hopes: [hopes; bill_count] }
+}
+
+// Puts a clause with this appeal in a bill, or on the shelf.
+pub fn Forecast.placing(self, appeal: Opinions, bill: BillId?) -> Forecast {
+  var hopes = copy @hopes
+  for other in 0..bill_count {
+    for at in 0..faction_count {
+      hopes[other][at] += (if bill == some(other) { appeal[at] } else { 0 }) - max(appeal[at], 0)
+    }
+  }
+
+  Forecast { hopes }
+}
+
+// Whether all three bills could pass. Once every clause is placed, the hopes are the real opinions,
+// so the moods are known too, and the majorities have to differ.
+pub fn Forecast.could_win(self, factions: Chamber, is_complete: Bool) -> Bool {
+  var moods: Opinions = [0; faction_count], backers = [[false; faction_count]; bill_count]
+  for bill in 0..bill_count {
+    var lead = 0
+    for at, bloc in factions {
+      (if_aye, if_no) = (bloc.temper.after_aye, bloc.temper.after_no)
+      if @hopes[bill][at] + moods[at] > 0 {
+        backers[bill][at] = true
+        lead += bloc.seats
+        moods[at] += if is_complete { if_aye } else { max(if_aye, if_no) }
+      } else {
+        lead -= bloc.seats
+        moods[at] += if_no
+      }
+    }
+
+    if lead <= 0 { return false }
+  }
+
+  not is_complete
+    or (backers[0] != backers[1] and backers[0] != backers[2] and backers[1] != backers[2])
+}
