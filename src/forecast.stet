@@ -28,9 +28,10 @@ fn appeal_of(stance: Stance, plan: Plan, id: ClauseId) -> Int {
   if plan.laws[id] is some(funding) { stance.appeal(:live(funding)) } else { 0 }
 }
 
-// The most that each faction could think of each bill's clauses. Until a clause is placed, those
-// who like it count on it in every bill.
-pub data Forecast { hopes: [Opinions; bill_count] }
+pub data Forecast {
+  opinions: [Opinions; bill_count],  // Of the clauses that are in each bill so far.
+  hopes: Opinions,                   // The most that the others could add to any one bill.
+}
 
 pub fn Forecast.new(appeals: Appeals) -> Forecast {
   var hopes: Opinions = [0; faction_count]
@@ -38,30 +39,29 @@ pub fn Forecast.new(appeals: Appeals) -> Forecast {
     for at in 0..faction_count { hopes[at] += max(appeal[at], 0) }
   }
 
-  Forecast { hopes: [hopes; bill_count] }
+  Forecast { opinions: [[0; faction_count]; bill_count], hopes }
 }
 
 // Puts a clause with this appeal in a bill, or on the shelf.
 pub fn Forecast.placing(self, appeal: Opinions, bill: BillId?) -> Forecast {
-  var hopes = copy @hopes
-  for other in 0..bill_count {
-    for at in 0..faction_count {
-      hopes[other][at] += (if bill == some(other) { appeal[at] } else { 0 }) - max(appeal[at], 0)
-    }
+  var next = self
+  for at in 0..faction_count {
+    next.hopes[at] -= max(appeal[at], 0)
+    if bill is some(chosen) { next.opinions[chosen][at] += appeal[at] }
   }
 
-  Forecast { hopes }
+  next
 }
 
-// Whether all three bills could pass. Once every clause is placed, the hopes are the real opinions,
-// so the moods are known too, and the majorities have to differ.
+// Whether all three bills could pass. Once every clause is placed, the votes and the moods are
+// known, and the majorities have to differ too.
 pub fn Forecast.could_win(self, factions: Chamber, is_complete: Bool) -> Bool {
   var moods: Opinions = [0; faction_count], backers = [[false; faction_count]; bill_count]
   for bill in 0..bill_count {
     var lead = 0
     for at, bloc in factions {
       (if_aye, if_no) = (bloc.temper.after_aye, bloc.temper.after_no)
-      if @hopes[bill][at] + moods[at] > 0 {
+      if @opinions[bill][at] + @hopes[at] + moods[at] > 0 {
         backers[bill][at] = true
         lead += bloc.seats
         moods[at] += if is_complete { if_aye } else { max(if_aye, if_no) }

@@ -36,16 +36,16 @@ pub fn Plan.forces_change(self, mine: Draft, id: ClauseId) -> Bool {
 }
 
 // A clause that isn't to take effect needn't be shelved, if it could be stuck or unpaid. Leaving it
-// in a bill may save a change, and a veto on it may tell two majorities apart.
+// in a bill may save a change, and a veto on it may tell two majorities apart. On the shelf, one
+// funding stands for all three.
 pub fn Plan.allows(self, session: Session, id: ClauseId, placement: Placement) -> Bool {
   if @laws[id] is some(funding) {
     return placement.bill is not none and placement.funding == funding
   }
 
   clause = session.clauses[id]
-  placement.bill is none
-    or clause.needs is not none
-    or @cost + clause.cost(placement.funding) > session.budget
+  if placement.bill is none { return placement.funding is :lean }
+  clause.needs is not none or @cost + clause.cost(placement.funding) > session.budget
 }
 
 // Whether each law could still come after the one that it needs. A law that's on the draft's shelf
