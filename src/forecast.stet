@@ -53,27 +53,35 @@ pub fn Forecast.placing(self, appeal: Opinions, bill: BillId?) -> Forecast {
   next
 }
 
-// Whether all three bills could pass. Once every clause is placed, the votes and the moods are
-// known, and the majorities have to differ too.
+// Whether all three bills could pass, by different majorities. Each faction that could vote aye is
+// taken to, and it's sure to if every clause is placed, or the bill can't pass without it.
 pub fn Forecast.could_win(self, factions: Chamber, is_complete: Bool) -> Bool {
-  var moods: Opinions = [0; faction_count], backers = [[false; faction_count]; bill_count]
+  var best_moods: Opinions = [0; faction_count]
+  var backers = [[false; faction_count]; bill_count], is_sure = [true; bill_count]
   for bill in 0..bill_count {
     var lead = 0
     for at, bloc in factions {
-      (if_aye, if_no) = (bloc.temper.after_aye, bloc.temper.after_no)
-      if @opinions[bill][at] + @hopes[at] + moods[at] > 0 {
-        backers[bill][at] = true
-        lead += bloc.seats
-        moods[at] += if is_complete { if_aye } else { max(if_aye, if_no) }
-      } else {
-        lead -= bloc.seats
-        moods[at] += if_no
-      }
+      backers[bill][at] = @opinions[bill][at] + @hopes[at] + best_moods[at] > 0
+      lead += if backers[bill][at] { bloc.seats } else { -bloc.seats }
     }
 
     if lead <= 0 { return false }
+
+    for at, bloc in factions {
+      if not backers[bill][at] {
+        best_moods[at] += bloc.temper.after_no
+      } else if is_complete or lead <= 2 * bloc.seats {
+        best_moods[at] += bloc.temper.after_aye
+      } else {
+        best_moods[at] += max(bloc.temper.after_aye, bloc.temper.after_no)
+        is_sure[bill] = false
+      }
+    }
+
+    for earlier in 0..bill {
+      if is_sure[bill] and backers[bill] == backers[earlier] { return false }
+    }
   }
 
-  not is_complete
-    or (backers[0] != backers[1] and backers[0] != backers[2] and backers[1] != backers[2])
+  true
 }
