@@ -3,6 +3,7 @@ import ./agenda { BillId, ClauseId, Draft, Funding, Placement, blank_draft, clau
 import ./generator
 import ./passage { Outcome, hold_votes }
 import ./puzzle { Puzzle, is_win }
+import ./search
 
 pub type Screen = help | drafting | results
 
@@ -12,6 +13,7 @@ pub type App {
   pub screen: Screen = :drafting,
   pub readonly number: u32,
   pub readonly puzzle: Puzzle,
+  pub readonly best_possible: Int,
   pub readonly draft: Draft = blank_draft,
   // The cursor's row and column.
   pub readonly clause: ClauseId = 0,
@@ -23,7 +25,10 @@ pub type App {
   pub readonly best: Win? = none,
 }
 
-pub fn App.new(number: u32) -> App { App { number, puzzle: generator.deal(number) } }
+pub fn App.new(number: u32) -> App {
+  puzzle = generator.deal(number)
+  App { number, puzzle, best_possible: search.best_possible(puzzle) }
+}
 
 // The numbers start again after the last one.
 pub fn App.next_session(edit self) { self = App.new(@number +% 1) }

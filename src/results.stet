@@ -36,9 +36,10 @@ fn seats_from_left_to_right() -> List<(Int, Int)> {
 }
 
 pub fn show(app: App, outcome: Outcome) {
-  ui.column(height: :fill, gap: 1, padding: (1, 1), () => {
+  ui.column(height: :fill, padding: (1, 1), () => {
     style = if is_win(outcome, app.puzzle.target) { look.good } else { look.bad }
     ui.label(headline(app, outcome), style: Style { ..style, bold: true }, align: :center)
+    ui.label(best_scores(app), align: :center)
     ui.row(() => {
       for bill in 0..bill_count {
         ui.spacer()
@@ -83,6 +84,11 @@ fn headline(app: App, outcome: Outcome) -> Text {
     shortfall = app.puzzle.target - outcome.score
     "Not yet: {kept}, but you're {shortfall.with_noun("point", "points")} short."
   }
+}
+
+fn best_scores(app: App) -> Text {
+  so_far = if app.best is some(best) { "{best.score}" } else { "none" }
+  "Best so far: {so_far}. Best possible: {app.best_possible}."
 }
 
 fn bill_report(app: App, outcome: Outcome, bill: BillId) {

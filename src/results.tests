@@ -54,3 +54,13 @@ test "a faction's members are drawn in its color, as it voted" (number: u32, dra
     expect drawn.count(run => run.text.trim() == bloc.name) == backed
   }
 }
+
+test "the results give the best so far and the best possible, whether the draft wins or not" {
+  var game = Game(2, blank_draft)
+  expect game.press("\r").text(3) == "Best so far: none. Best possible: 43."
+  expect game.press("S").text(3) == "Best so far: 42. Best possible: 43."
+  page = game.press("\ru\r")
+  expect page.text(2).starts_with("Not yet")
+    and page.text(3) == "Best so far: 42. Best possible: 43."
+  expect game.press("n\r").text(3) == "Best so far: none. Best possible: 49."
+}

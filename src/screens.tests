@@ -115,7 +115,7 @@ fn check_screens(number: u32, draft: Draft) -> Recount {
 
   for id in 0..9 {
     expect page.text(2 + id, 72, 8) == total.fates[id]
-    expect game.press("").text(22) == status_line(facts, total, draft, id)
+    expect game.press("").text(22) == status_line(facts, total, draft, id, game.app.best_possible)
     _ = game.press("j")
   }
 
@@ -131,7 +131,11 @@ fn check_screens(number: u32, draft: Draft) -> Recount {
   total
 }
 
-fn status_line(facts: Facts, total: Recount, draft: Draft, id: Int) -> Text {
+fn status_line(facts: Facts, total: Recount, draft: Draft, id: Int, best_possible: Int) -> Text {
+  if total.wins(facts) and total.score >= best_possible {
+    return "This draft wins, and no draft scores more! Press Enter to call the vote."
+  }
+
   if total.wins(facts) {
     return "This draft wins! Press Enter to call the vote, or try for a higher score."
   }

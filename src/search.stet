@@ -30,6 +30,17 @@ pub fn best_route(puzzle: Puzzle, mine: Draft, min_score: Int) -> Route? {
   best
 }
 
+// Returns the highest score of any winning draft.
+pub fn best_possible(puzzle: Puzzle) -> Int {
+  var draft = copy puzzle.solution, score: Int = hold_votes(puzzle.session, draft).score
+  while best_route(puzzle, draft, score + 1) is some(better) {
+    draft = better.draft
+    score = better.score
+  }
+
+  score
+}
+
 fn Search.choose_laws(self, edit best: Route?, plan: Plan, changes: Int, id: Depth) {
   session = @puzzle.session
   bound = Route { draft: blank_draft, score: plan.score, changes }

@@ -54,3 +54,8 @@ test "there's no route to a score that no win reaches" {
   expect check_route(3, generator.deal(2), generator.deal(2).solution, 43)?.changes == 3
   expect best_route(generator.deal(2), blank_draft, 44) is none
 }
+
+test "the best possible scores that the owner knows" {
+  (number, score) = each((2, 43), (3, 49), (19, 51), (75, 48))
+  expect best_possible(generator.deal(u32(number))) == score
+}

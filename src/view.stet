@@ -75,10 +75,13 @@ fn drafting_screen(app: App, outcome: Outcome, columns: Size) {
 
 fn status_line(app: App, outcome: Outcome) {
   if is_win(outcome, app.puzzle.target) {
-    return ui.label(
-      " This draft wins! Press Enter to call the vote, or try for a higher score.",
-      style: Style { ..look.good, bold: true, reverse: true },
-    )
+    news = if outcome.score == app.best_possible {
+      " This draft wins, and no draft scores more! Press Enter to call the vote."
+    } else {
+      " This draft wins! Press Enter to call the vote, or try for a higher score."
+    }
+
+    return ui.label(news, style: Style { ..look.good, bold: true, reverse: true })
   }
 
   note = fate.explain(app.puzzle.session, app.draft, outcome, app.clause)

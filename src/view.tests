@@ -115,6 +115,13 @@ test "the results say who won, or what's missing" {
   expect shows("\rS", "The clerk saves the day: 9 of 9 promises kept, for 44 points.")
 }
 
+test "only a draft that could be beaten is told to try for a higher score" {
+  expect play("S", number: 2).1
+    .contains("This draft wins! Press Enter to call the vote, or try for a higher score.")
+  expect play("S", number: 19).1
+    .contains("This draft wins, and no draft scores more! Press Enter to call the vote.")
+}
+
 test "the results draw every member once for each bill" (number: u32) {
   (app, screen) = play("S\r", number: number)
   expect screen.count("●") == app.outcome().readings.sum(reading => reading.division.ayes)
