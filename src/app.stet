@@ -3,14 +3,18 @@ import ./agenda { BillId, ClauseId, Draft, Funding, Placement, blank_draft, clau
 import ./generator
 import ./passage { Outcome, hold_votes }
 import ./puzzle { Puzzle, is_win }
+import ./route { first_change }
 import ./search
 
 pub type Screen = help | drafting | results
 
 pub data Win { draft: Draft, score: Size }
 
+// What the whip has just said, which is about the clause under the cursor.
+pub type Remark = nudge(changes: Int, score: Int) | nothing_better
+
 pub type App {
-  pub screen: Screen = :drafting,
+  pub readonly screen: Screen = :drafting,
   pub readonly number: u32,
   pub readonly puzzle: Puzzle,
   pub readonly best_possible: Int,
@@ -23,6 +27,8 @@ pub type App {
   earlier_drafts: List<Draft> = [],
   // The first draft to win with the highest score so far. Undoing doesn't lower it.
   pub readonly best: Win? = none,
+  // This lasts until the draft, the cursor or the screen changes.
+  pub readonly remark: Remark? = none,
 }
 
 pub fn App.new(number: u32) -> App {
@@ -35,15 +41,25 @@ pub fn App.next_session(edit self) { self = App.new(@number +% 1) }
 
 pub fn App.outcome(self) -> Outcome { hold_votes(@puzzle.session, @draft) }
 
+pub fn App.open(edit self, screen: Screen) {
+  if screen != @screen { @remark = none }
+  @screen = screen
+}
+
+fn App.point_at(edit self, clause: ClauseId, bill: BillId) {
+  if clause != @clause or bill != @bill { @remark = none }
+  @clause = clause
+  @bill = bill
+}
+
 // The cursor stops at the table's edges.
 pub fn App.move_cursor(edit self, down: Int = 0, right: Int = 0) {
-  if ClauseId.of(@clause + down) is some(clause) { @clause = clause }
-  if BillId.of(@bill + right) is some(bill) { @bill = bill }
+  @point_at(ClauseId.of(@clause + down) else @clause, BillId.of(@bill + right) else @bill)
 }
 
 // The cursor follows the clause, so that the reasons on the screen are about its new bill.
 pub fn App.put_in(edit self, bill: BillId) {
-  @bill = bill
+  @point_at(@clause, bill)
   @place(Placement { ..@draft[@clause], bill })
 }
 
@@ -73,7 +89,7 @@ pub fn App.ask_clerk(edit self) {
 
   @advised[@clause] = true
   advice = @puzzle.solution[@clause]
-  if advice.bill is some(bill) { @bill = bill }
+  @point_at(@clause, advice.bill else @bill)
   @place(advice)
 }
 
@@ -87,8 +103,20 @@ pub fn App.show_solution(edit self) {
 
 pub fn App.advice_count(self) -> Size { @advised.count(is_advised => is_advised) }
 
+// Moves the cursor to the whip's clause.
+pub fn App.ask_whip(edit self) {
+  route = search.best_route(@puzzle, @draft, @score_to_reach()) else {
+    @remark = :nothing_better
+    return
+  }
+
+  clause = first_change(@draft, route.draft) else panic("the draft beats the best so far")
+  @point_at(clause, @bill)
+  @remark = :nudge(route.changes, route.score)
+}
+
 pub fn App.undo(edit self) {
-  if @earlier_drafts.pop() is some(draft) { @draft = draft }
+  if @earlier_drafts.pop() is some(draft) { @put_on_table(draft) }
 }
 
 pub fn App.restore_best(edit self) {
@@ -102,8 +130,16 @@ fn App.place(edit self, placement: Placement) {
 }
 
 fn App.redraft(edit self, draft: Draft) {
-  if draft != @draft { @earlier_drafts.push(@draft) }
+  if draft == @draft { return }
+
+  @earlier_drafts.push(@draft)
+  @put_on_table(draft)
+}
+
+// Every change of the draft ends here.
+fn App.put_on_table(edit self, draft: Draft) {
   @draft = draft
+  @remark = none
 
   outcome = @outcome()
   if is_win(outcome, @puzzle.target) and outcome.score >= @score_to_reach() {

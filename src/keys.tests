@@ -64,9 +64,9 @@ fn do_as_said(edit app: App, action: Str, nth: Int) {
     "undo" => app.undo()
     "clue" | "clue: the clerk places it" => app.ask_clerk()
     "show a solution" | "show the clerk's solution" => app.show_solution()
-    "vote" | "call the vote" => app.screen = :results
-    "help" | "these rules" => app.screen = :help
-    "draft the bills" | "keep drafting" => app.screen = :drafting
+    "vote" | "call the vote" => app.open(:results)
+    "help" | "these rules" => app.open(:help)
+    "draft the bills" | "keep drafting" => app.open(:drafting)
     "next session" => app.next_session()
     "quit" => {}
     else => panic("no meaning is known for {action}")

@@ -57,7 +57,7 @@ fn run_on_screen(edit app: App) -> ui.Ending {
 fn main() -> u8 {
   options = cli.read<Options>("bundle-the-bills") catch e { return cli.report(e) }
   var app = App.new(options.session else u32(1 + Random.below(random_sessions)))
-  app.screen = :help
+  app.open(:help)
   ending = run_on_screen(edit app) catch e {
     return io.report(1, "bundle-the-bills: can't use the terminal: {e}")
   }

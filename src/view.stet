@@ -11,6 +11,7 @@ import ./passage { Outcome }
 import ./puzzle { is_win, majority_count }
 import ./results
 import ./vote_table
+import ./whip
 
 const min_columns = 80
 const min_rows = 24
@@ -51,7 +52,7 @@ fn title_bar(app: App, outcome: Outcome) {
 fn help_screen(edit app: App) {
   help.show(app.puzzle.target)
   key_line([("Enter", "draft the bills"), ("q", "quit")])
-  if is_dismissed() or ui.is_pressed(:char('?')) { app.screen = :drafting }
+  if is_dismissed() or ui.is_pressed(:char('?')) { app.open(:drafting) }
 }
 
 fn drafting_screen(app: App, outcome: Outcome, columns: Size) {
@@ -74,6 +75,10 @@ fn drafting_screen(app: App, outcome: Outcome, columns: Size) {
 }
 
 fn status_line(app: App, outcome: Outcome) {
+  if app.remark is some(remark) {
+    return ui.label(" {whip.words(app, remark)}", style: look.accent)
+  }
+
   if is_win(outcome, app.puzzle.target) {
     news = if outcome.score == app.best_possible {
       " This draft wins, and no draft scores more! Press Enter to call the vote."
@@ -102,10 +107,11 @@ fn drafting_keys(edit app: App) {
   if is_either(:char('-'), '_') { app.fund_less() }
   if ui.is_pressed(:char('u')) { app.undo() }
   if ui.is_pressed(:char('b')) { app.restore_best() }
+  if ui.is_pressed(:char('w')) { app.ask_whip() }
   if ui.is_pressed(:char('c')) { app.ask_clerk() }
   if ui.is_pressed(:char('S')) { app.show_solution() }
-  if ui.is_pressed(:enter) { app.screen = :results }
-  if ui.is_pressed(:char('?')) { app.screen = :help }
+  if ui.is_pressed(:enter) { app.open(:results) }
+  if ui.is_pressed(:char('?')) { app.open(:help) }
 }
 
 fn results_screen(edit app: App, outcome: Outcome) {
@@ -116,7 +122,7 @@ fn results_screen(edit app: App, outcome: Outcome) {
     ("S", "show a solution"),
     ("q", "quit"),
   ])
-  if is_dismissed() { app.screen = :drafting }
+  if is_dismissed() { app.open(:drafting) }
   if ui.is_pressed(:char('n')) { app.next_session() }
   if ui.is_pressed(:char('S')) { app.show_solution() }
 }
