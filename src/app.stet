@@ -3,7 +3,7 @@ import ./agenda { BillId, ClauseId, Draft, Funding, Placement, blank_draft, clau
 import ./generator
 import ./passage { Outcome, hold_votes }
 import ./puzzle { Puzzle, is_win }
-import ./route { first_change }
+import ./route { Route, first_change }
 import ./search
 
 pub type Screen = help | drafting | results
@@ -11,7 +11,7 @@ pub type Screen = help | drafting | results
 pub data Win { draft: Draft, score: Size }
 
 // What the whip has just said, which is about the clause under the cursor.
-pub type Remark = nudge(changes: Int, score: Int) | nothing_better
+pub type Remark = nudge(changes: Int, score: Int) | progress(changes_left: Int) | nothing_better
 
 pub type App {
   pub readonly screen: Screen = :drafting,
@@ -105,14 +105,29 @@ pub fn App.advice_count(self) -> Size { @advised.count(is_advised => is_advised)
 
 // Moves the cursor to the whip's clause.
 pub fn App.ask_whip(edit self) {
+  (route, clause) = @consult_whip() else return
+  @point_at(clause, @bill)
+  @remark = :nudge(route.changes, route.score)
+}
+
+// Makes the first of the changes that the whip advises.
+pub fn App.follow_whip(edit self) {
+  (route, clause) = @consult_whip() else return
+  advice = route.draft[clause]
+  @point_at(clause, advice.bill else @bill)
+  if advice.bill is none { @shelve() } else { @place(advice) }
+  if route.changes > 1 { @remark = :progress(route.changes - 1) }
+}
+
+// Returns the whip's goal and its clause. If nothing beats the best so far, the whip says so.
+fn App.consult_whip(edit self) -> (Route, ClauseId)? {
   route = search.best_route(@puzzle, @draft, @score_to_reach()) else {
     @remark = :nothing_better
-    return
+    return none
   }
 
   clause = first_change(@draft, route.draft) else panic("the draft beats the best so far")
-  @point_at(clause, @bill)
-  @remark = :nudge(route.changes, route.score)
+  (route, clause)
 }
 
 pub fn App.undo(edit self) {

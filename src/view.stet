@@ -108,6 +108,7 @@ fn drafting_keys(edit app: App) {
   if ui.is_pressed(:char('u')) { app.undo() }
   if ui.is_pressed(:char('b')) { app.restore_best() }
   if ui.is_pressed(:char('w')) { app.ask_whip() }
+  if ui.is_pressed(:char('W')) { app.follow_whip() }
   if ui.is_pressed(:char('c')) { app.ask_clerk() }
   if ui.is_pressed(:char('S')) { app.show_solution() }
   if ui.is_pressed(:enter) { app.open(:results) }

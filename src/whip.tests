@@ -1,8 +1,10 @@
-import ./agenda { blank_draft }
+import ./agenda { Draft, blank_draft }
 import ./player { Game }
+import ./puzzle { is_win }
 import ./samples { written }
 
 const win_line = "This draft wins! Press Enter to call the vote, or try for a higher score."
+const best_line = "This draft wins, and no draft scores more! Press Enter to call the vote."
 
 test "w points at the whip's clause, in the same column, and leaves the draft alone" {
   mine = written("3 3+ 2 1 1++ 3 3++ 3++ 1++")
@@ -42,6 +44,64 @@ test "a win's line comes back once the whip's words have gone" {
 
 test "if nothing is better, the whip only says so" {
   var game = Game(19, blank_draft)
-  expect game.press("Sujlw").text(22) == "Whip: 51 is the best possible."
+  expect game.press("Sujl" + each("w", "W")).text(22) == "Whip: 51 is the best possible."
   expect game.app.draft == blank_draft and game.app.clause == 1 and game.app.bill == 1
+}
+
+test "W makes one change, and the cursor goes to the clause and its bill" {
+  var game = Game(2, blank_draft)
+  page = game.press("SW")
+  expect page.text(22) == "Whip: Bathhouses to Bill II, fair. 2 changes to go."
+  expect page.text(3).starts_with("> Bathhouses I · [$$ ] ·")
+  expect game.app.draft == written("3 2+ 2 2 1+ 1+ 3+ 1 1++")
+  expect game.press("j").text(22) == win_line
+
+  // After the last change, the line for a win shows instead.
+  expect game.press("WW").text(22) == best_line
+  expect game.app.draft == written("3 2+ 2 2 1++ 1+ 2++ 1 1++")
+}
+
+test "a clause that W shelves keeps its funding, and the cursor its column" {
+  funding = each("", "++")
+  mine = written("1{funding} 2+ 0 1 1++ 2 2++ 3++ 1++")
+  var game = Game(2, mine)
+  expect game.press("jllW").text(22) == "Whip: Airships to the shelf. 1 change to go."
+  expect game.app.clause == 0 and game.app.bill == 2
+  expect game.press("W").text(22) == win_line and game.app.outcome().score == 41
+  expect game.app.draft == written("0{funding} 2+ 3 1 1++ 2 2++ 3++ 1++")
+
+  // Each W is one move, and undoing it doesn't lower the best so far.
+  page = game.press("uu\r")
+  expect game.app.draft == mine and page.text(2).starts_with("Not yet")
+  expect page.text(3) == "Best so far: 41. Best possible: 43."
+  expect game.press("n\r").text(3) == "Best so far: none. Best possible: 49."
+}
+
+test "the whip can start from nothing, in a session with eleven million wins" {
+  var game = Game(75, blank_draft)
+  expect game.press("w").text(22)
+    == "Whip: 8 changes would win with 44. Look at the Apiaries, or press W."
+  expect game.press("WWWWWWWW\r").text(3) == "Best so far: 44. Best possible: 48."
+  expect game.app.draft == written("2 0 1 2++ 1 1++ 1++ 3++ 1++")
+}
+
+test "W does just what the whip named, each time, until the best possible" (
+  number: u32,
+  draft: Draft,
+) {
+  var game = Game(number, draft)
+  while game.press("w").text(22).words().list() is [_, count, _, "would", _, _, score, ..] {
+    before = game.app.best
+    for left in reverse 1..(count.to_int() else panic("{count} isn't a number")) {
+      expect game.press("W").text(22).contains(". {left} change") and game.app.best == before
+    }
+
+    expect game.press("W").text(22).starts_with("This draft wins")
+    outcome = game.app.outcome()
+    expect is_win(outcome, game.app.puzzle.target) and "{outcome.score}." == score
+    expect outcome.score > (before?.score else 0)
+  }
+
+  expect game.press("W").text(22) == "Whip: {game.app.outcome().score} is the best possible."
+  expect game.press("??").text(22) == best_line
 }
