@@ -29,6 +29,9 @@ pub type App {
   pub readonly best: Win? = none,
   // This lasts until the draft, the cursor or the screen changes.
   pub readonly remark: Remark? = none,
+  // How often the whip has advised. Asking again is free until the draft changes.
+  pub readonly tips: Size = 0,
+  is_tip_counted: Bool = false,
 }
 
 pub fn App.new(number: u32) -> App {
@@ -119,13 +122,16 @@ pub fn App.follow_whip(edit self) {
   if route.changes > 1 { @remark = :progress(route.changes - 1) }
 }
 
-// Returns the whip's goal and its clause. If nothing beats the best so far, the whip says so.
+// Returns the whip's goal and its clause, for a tip. If nothing beats the best so far, the whip
+// says so for free.
 fn App.consult_whip(edit self) -> (Route, ClauseId)? {
   route = search.best_route(@puzzle, @draft, @score_to_reach()) else {
     @remark = :nothing_better
     return none
   }
 
+  if not @is_tip_counted { @tips += 1 }
+  @is_tip_counted = true
   clause = first_change(@draft, route.draft) else panic("the draft beats the best so far")
   (route, clause)
 }
@@ -155,6 +161,7 @@ fn App.redraft(edit self, draft: Draft) {
 fn App.put_on_table(edit self, draft: Draft) {
   @draft = draft
   @remark = none
+  @is_tip_counted = false
 
   outcome = @outcome()
   if is_win(outcome, @puzzle.target) and outcome.score >= @score_to_reach() {

@@ -74,8 +74,7 @@ fn headline(app: App, outcome: Outcome) -> Text {
       return "The clerk saves the day: {kept}, for {outcome.score} points."
     }
 
-    help = if clues == 0 { "no clues" } else { clues.with_noun("clue", "clues") }
-    "You win! {kept}, for {outcome.score} points, with {help}."
+    "You win! {kept}, for {outcome.score} points, with {help_taken(clues, app.tips)}."
   } else if outcome.readings.any(reading => not reading.passed()) {
     "Not yet: {kept}, but all three bills must pass."
   } else if majority_count(outcome) < bill_count {
@@ -83,6 +82,15 @@ fn headline(app: App, outcome: Outcome) -> Text {
   } else {
     shortfall = app.puzzle.target - outcome.score
     "Not yet: {kept}, but you're {shortfall.with_noun("point", "points")} short."
+  }
+}
+
+fn help_taken(clues: Size, tips: Size) -> Text {
+  match (clues, tips) {
+    (0, 0) => "no clues"
+    (_, 0) => clues.with_noun("clue", "clues")
+    (0, _) => tips.with_noun("tip", "tips")
+    else => "{clues.with_noun("clue", "clues")} and {tips.with_noun("tip", "tips")}"
   }
 }
 

@@ -13,6 +13,14 @@ test "a win counts the clues taken, even if undone, and all nine make the clerk'
   expect game.press("0cuuj".repeat(clues) + "\r").text(2) == said
 }
 
+test help_taken {
+  0, 0 => "no clues"
+  1, 0 => "1 clue"
+  0, 1 => "1 tip"
+  1, 1 => "1 clue and 1 tip"
+  2, 3 => "2 clues and 3 tips"
+}
+
 test "my own win is still mine after I've looked at the solution and undone that" {
   var game = Game(2, written("3 3+ 2 1 1++ 1 3++ 3+ 1++"))
   expect game.press("\r").text(2) == "You win! 9 of 9 promises kept, for 43 points, with no clues."

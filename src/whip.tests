@@ -105,3 +105,58 @@ test "W does just what the whip named, each time, until the best possible" (
   expect game.press("W").text(22) == "Whip: {game.app.outcome().score} is the best possible."
   expect game.press("??").text(22) == best_line
 }
+
+test "a nudge and the change that follows it are one tip, and being told of nothing better is none" {
+  var game = Game(2, written("3 3+ 2 1 1++ 3 3++ 3++ 1++"))
+  expect game.press("\r").text(3) == "Best so far: none. Best possible: 43."
+  expect game.press("\rwwW").text(22) == win_line and game.app.bill == 1
+  expect game.app.draft == written("2 3+ 2 1 1++ 3 3++ 3++ 1++")
+  var page = game.press("\r")
+  expect page.text(2) == "You win! 8 of 9 promises kept, for 41 points, with 1 tip."
+  expect page.text(3) == "Best so far: 41. Best possible: 43."
+
+  page = game.press("\rW")
+  expect page.text(22) == "Whip: Bathhouses to Bill II, lean. 1 change to go."
+  expect page.text(0).contains("Score 33/")
+  expect game.press("W").text(22) == best_line
+  expect game.app.draft == written("2 2 2 1 1++ 1 3++ 3++ 1++")
+  expect game.press("w").text(22) == "Whip: 43 is the best possible."
+  expect game.press("\r").text(2) == "You win! 9 of 9 promises kept, for 43 points, with 3 tips."
+}
+
+test "a win counts both clues and tips" {
+  var game = Game(2, blank_draft)
+  expect game.press("SwWjWW\r").text(2)
+    == "You win! 9 of 9 promises kept, for 43 points, with 9 clues and 3 tips."
+}
+
+test "the whip's draft is the player's win, and b can give it back to the clerk" {
+  var game = Game(2, blank_draft)
+  mine = written("3 2+ 2 2 1++ 1+ 3+ 1 1++")
+  expect game.press("SWW\r").text(2)
+    == "You win! 9 of 9 promises kept, for 42 points, with 9 clues and 2 tips."
+  expect game.app.draft == mine
+  expect game.press("\rb\r").text(2)
+    == "The clerk saves the day: 9 of 9 promises kept, for 42 points."
+  _ = game.press("\ru")
+  expect game.app.draft == mine
+}
+
+test "the whip wins session 3 in eight tips, and reaches the best possible in two more" {
+  var game = Game(3, blank_draft)
+  expect game.press("w").text(22)
+    == "Whip: 8 changes would win with 48. Look at the Apiaries, or press W."
+  expect game.press("WWWWWWWW\r").text(2)
+    == "You win! 8 of 9 promises kept, for 48 points, with 8 tips."
+  expect game.app.draft == written("1+ 1 2 1++ 2+ 3++ 1++ 0 3++")
+  expect game.press("\rWW").text(22) == best_line and game.app.outcome().score == 49
+  expect game.app.draft == written("1+ 1 2 1++ 2+ 3 1++ 2 3++")
+}
+
+test "asking again is free until the draft changes, and undoing uncounts nothing" {
+  (keys, tips) =
+    each(("wjlw??w\r\rw0u-bw", 1), ("w1w", 2), ("w1uw", 2), ("w+w", 2), ("WuWu", 2), ("WW\rn", 0))
+  var game = Game(3, blank_draft)
+  _ = game.press(keys)
+  expect game.app.tips == tips
+}
