@@ -1,27 +1,30 @@
 import random
+import ./nearby { tidied }
 import ./player { Game }
 import ./samples { written }
 
 // Each move has a key and a second key, which is the same if it has only one.
-table Move    | key: Str    | other_key: Str {
-  up          | "k"         | "\x1b[A"
-  down        | "j"         | "\x1b[B"
-  left        | "h"         | "\x1b[D"
-  right       | "l"         | "\x1b[C"
-  first_bill  | "1"         | "1"
-  second_bill | "2"         | "2"
-  third_bill  | "3"         | "3"
-  shelve      | "0"         | "\x7f"
-  toggle      | " "         | " "
-  more        | "+"         | "="
-  less        | "-"         | "_"
-  undo        | "u"         | "u"
-  best        | "b"         | "b"
-  clue        | "c"         | "c"
-  solve       | "S"         | "S"
+table Move    | key: Str      | other_key: Str {
+  up          | "k"           | "\x1b[A"
+  down        | "j"           | "\x1b[B"
+  left        | "h"           | "\x1b[D"
+  right       | "l"           | "\x1b[C"
+  first_bill  | "1"           | "1"
+  second_bill | "2"           | "2"
+  third_bill  | "3"           | "3"
+  shelve      | "0"           | "\x7f"
+  toggle      | " "           | " "
+  more        | "+"           | "="
+  less        | "-"           | "_"
+  undo        | "u"           | "u"
+  best        | "b"           | "b"
+  nudge       | "w"           | "w"
+  follow      | "W"           | "W"
+  clue        | "c"           | "c"
+  solve       | "S"           | "S"
   // These open another screen, press keys that do nothing there, and come back.
-  read_help   | "?1cSubn\r" | "?+j?"
-  call_vote   | "\r1cub\r"  | "\r+j "
+  read_help   | "?1cSubwWn\r" | "?+j?"
+  call_vote   | "\r1cubwW\r"  | "\r+j "
 }
 
 // A plain model of the game in progress. The last of `drafts` is the one on the table.
@@ -32,6 +35,10 @@ data Model {
   clues: Set<Int> = Set(),
   // Each winning draft that has stood in the table, in order.
   wins: List<Win> = [],
+  // The drafts are numbered as they come to the table, and these are the ones that had advice.
+  draft_number: Int = 0,
+  tips: Set<Int> = Set(),
+  is_whip_speaking: Bool = false,
 }
 
 fn Model.draft(self) -> Draft { @drafts[@drafts.size - 1] }
@@ -42,6 +49,33 @@ fn Model.best(self) -> Win? {
 }
 
 fn Model.make(edit self, move: Move, puzzle: Puzzle) {
+  draft = @draft()
+  cursor = (@clause, @bill)
+  goal = if move is :nudge | :follow {
+    search.best_route(puzzle, draft, (@best()?.score else 0) + 1)
+  } else {
+    none
+  }
+
+  if goal is some(route) {
+    _ = @tips.add(@draft_number)
+    @clause = List
+        .filled_by(9, id => id)
+        .first_where(id => tidied(draft)[id] != tidied(route.draft)[id])
+      else panic("the goal is the draft itself")
+  }
+
+  @redraft(move, puzzle, goal?.draft)
+  if @draft() != draft { @draft_number += 1 }
+  @is_whip_speaking = match move {
+    :nudge => true
+    :follow => goal?.changes != some(1)
+    :read_help | :call_vote => false
+    else => @is_whip_speaking and @draft() == draft and (@clause, @bill) == cursor
+  }
+}
+
+fn Model.redraft(edit self, move: Move, puzzle: Puzzle, goal: Draft?) {
   if move is :undo {
     if @drafts.size > 1 { _ = @drafts.pop() }
     return
@@ -62,6 +96,10 @@ fn Model.make(edit self, move: Move, puzzle: Puzzle) {
     :more => row.funding = if row.funding is :lean { :fair } else { :lavish }
     :less => row.funding = if row.funding is :lavish { :fair } else { :lean }
     :best => if @best() is some(best) { draft = best.draft }
+    :follow => if goal is some(aim) {
+      row.bill = aim[@clause].bill
+      if row.bill is some(bill) { (@bill, row.funding) = (bill, aim[@clause].funding) }
+    }
     :clue => {
       row = puzzle.solution[@clause]
       _ = @clues.add(@clause)
@@ -70,7 +108,7 @@ fn Model.make(edit self, move: Move, puzzle: Puzzle) {
       draft = puzzle.solution
       for id in 0..9 { _ = @clues.add(id) }
     }
-    :undo | :read_help | :call_vote => {}
+    :undo | :nudge | :read_help | :call_vote => {}
   }
 
   if move is :first_bill | :second_bill | :third_bill | :clue {
@@ -102,7 +140,8 @@ fn check_moves(number: u32, moves: [(Move, Bool)]) {
     page = game.press(if is_other_key { move.other_key } else { move.key })
     model.make(move, puzzle)
     expect game.app.draft == model.draft() and game.app.advice_count() == model.clues.size
-    expect game.app.best == model.best()
+    expect game.app.best == model.best() and game.app.tips == model.tips.size
+    expect page.text(22).starts_with("Whip: ") == model.is_whip_speaking
     expect game.app.puzzle == puzzle and game.app.screen == :drafting
     expect page.text(2 + model.clause, 0, 2) == ">"
     expect page.text(2 + model.clause, 18 + 5 * model.bill, 5).starts_with("[")
