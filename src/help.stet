@@ -5,7 +5,7 @@ import ./look
 const heading_width = 10
 
 pub fn show(target: Size) {
-  ui.column(width: :at_most(100), height: :fill, padding: (1, 1), () => {
+  ui.column(width: :at_most(100), height: :fill, padding: (1, 0), () => {
     ui.text(
       "The session is nearly over. You have nine promises, and room for three bills.",
       style: look.strong,
@@ -28,12 +28,15 @@ pub fn show(target: Size) {
       "Budget",
       "Clauses are paid for bill by bill, from the top. One that's stuck or unpaid is moot: it scores nothing, and only a veto on it counts.",
     )
+    topic("Whip", "Finds the fewest changes to your draft that win, or beat your best.")
     ui.label("")
-    keys(("arrows", "move (or h j k l)"), ("u", "undo"))
-    keys(("1 2 3", "put the clause in that bill"), ("c", "clue: the clerk places it"))
-    keys(("Space", "put it here, or take it out"), ("S", "show the clerk's solution"))
-    keys(("0", "shelve it"), ("Enter", "call the vote"))
-    keys(("+ -", "fund it more, or less"), ("?", "these rules"))
+    keys([("arrows", "move (or h j k l)"), ("w", "tip: the whip names a clause")])
+    keys([("1 2 3", "put the clause in that bill"), ("W", "tip: the whip changes it")])
+    keys([("Space", "put it here, or take it out"), ("c", "clue: the clerk places it")])
+    keys([("0", "shelve it"), ("S", "show the clerk's solution")])
+    keys([("+ -", "fund it more, or less"), ("Enter", "call the vote")])
+    keys([("u", "undo"), ("?", "these rules")])
+    keys([("b", "bring back your best draft")])
   })
 }
 
@@ -44,9 +47,9 @@ fn topic(heading: Str, text: Str) {
   })
 }
 
-fn keys(left: (Str, Str), right: (Str, Str)) {
+fn keys(row: [(Str, Str)]) {
   ui.row(() => {
-    for (key, action) in [left, right] {
+    for (key, action) in row {
       look.cell(key, heading_width, look.accent)
       look.cell(action, 29)
     }

@@ -6,7 +6,7 @@ import ./player { Game }
 // Returns the help's text, without the headings beside it.
 fn rules() -> Text {
   var game = Game(3, blank_draft)
-  game.press("?").block(4, 23, 1 + heading_width, 69)
+  game.press("?").block(3, 23, 1 + heading_width, 69)
 }
 
 // These two have no `else`, so a new way to vote, or to hold up a clause, needs a rule too.

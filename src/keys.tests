@@ -30,10 +30,11 @@ fn help_table() -> List<Hint> {
 }
 
 // The cursor is on Bill II and the Eel Farms, which have fair funding and are in the bill that's
-// given. There's room to move and to fund both ways, and a move to undo.
+// given. There's room to move and to fund both ways, a move to undo, and a win to bring back.
 fn game_on(screen: Screen, bill: BillId = 0) -> Game {
-  var game = Game(2, written("0 0 0 0 {bill + 1}+ 0 0 0 0"))
-  _ = game.press("jjjjl")
+  // This win is neither the clerk's nor the best possible, so b, S, w and W all differ.
+  var game = Game(2, written("2 3+ 2 1 1++ 3 3++ 3++ 1++"))
+  _ = game.press("0j0j0j0j{bill + 1}-j0j0j0j0kkkkhhl")
   _ = game.press(match screen {
     :help => "?"
     :drafting => ""
@@ -62,7 +63,10 @@ fn do_as_said(edit app: App, action: Str, nth: Int) {
     "shelve it" => app.shelve()
     "fund" | "fund it more, or less" => if nth == 0 { app.fund_more() } else { app.fund_less() }
     "undo" => app.undo()
-    "clue" | "clue: the clerk places it" => app.ask_clerk()
+    "bring back your best draft" => app.restore_best()
+    "whip" | "tip: the whip names a clause" => app.ask_whip()
+    "tip: the whip changes it" => app.follow_whip()
+    "clue: the clerk places it" => app.ask_clerk()
     "show a solution" | "show the clerk's solution" => app.show_solution()
     "vote" | "call the vote" => app.open(:results)
     "help" | "these rules" => app.open(:help)
@@ -100,7 +104,7 @@ test "each key on a screen's bottom line does there what the line says" {
 }
 
 test "each key in the help's table does what it says, while drafting" {
-  expect help_table().size == 10
+  expect help_table().size == 13
   for hint in help_table() { check_hint(:drafting, hint) }
 }
 
@@ -133,4 +137,14 @@ test "the key that a winning draft's line names calls the vote" {
   line = game.press("S").text(22)
   [_, _, _, "Press", label, "to", "call", ..] = line.words().list() else panic("it says {line}")
   expect game.press(keys_named(label)[0]).text(2).starts_with("The clerk saves the day")
+}
+
+test "the key that the whip's nudge names makes the whip's change" {
+  var game = game_on(:drafting)
+  line = game.press(key_for(bottom_line(game.press("")), "whip")).text(22)
+  label = line.cut_text(", or press ").1 else panic("it says {line}")
+  var promised = copy game.app
+  promised.follow_whip()
+  _ = game.press(keys_named(label.trim_suffix("."))[0])
+  expect game.app == promised
 }

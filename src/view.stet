@@ -67,7 +67,7 @@ fn drafting_screen(app: App, outcome: Outcome, columns: Size) {
 
     ("+ -", "fund"),
     ("u", "undo"),
-    ("c", "clue"),
+    ("w", "whip"),
     ("Enter", "vote"),
     ("?", "help"),
     ("q", "quit"),
