@@ -54,6 +54,14 @@ pub fn hold_votes(session: Session, draft: Draft) -> Outcome {
     if result.is_law[id] { is_cleared(session, draft, result, id) }
   }
 
+  // The laws are just the clauses that were live in a bill that passed.
+  claim every id in 0..clause_count {
+    result.is_law[id]
+      == (draft[id].bill is some(at)
+        and result.readings[at].passed()
+        and result.readings[at].bill[id] is :live(_))
+  }
+
   // Nothing else stops it but a lack of money.
   claim every id in 0..clause_count {
     if is_cleared(session, draft, result, id) and not result.is_law[id] {
@@ -316,4 +324,30 @@ spec fn cost_of_laws(session: Session, draft: Draft, is_law: [Bool; clause_count
 spec fn points_of_laws(session: Session, draft: Draft, is_law: [Bool; clause_count]) -> Int {
   range_list(0, clause_count)
     .sum(id => if is_law[id] { session.clauses[id].points(draft[id].funding) } else { 0 })
+}
+
+// A shelved clause's funding doesn't matter.
+pub proof fn the_shelf_is_ignored(session: Session, first: Draft, second: Draft) {
+  require differ_only_on_the_shelf(first, second)
+
+  claim hold_votes(session, first).score == hold_votes(session, second).score
+  claim every at in 0..bill_count {
+    is_same_vote(hold_votes(session, first).readings[at], hold_votes(session, second).readings[at])
+  }
+
+  (one, other) = (hold_votes(session, first), hold_votes(session, second))
+  same_vote(session, first, second, 0)
+  same_vote(session, first, second, 1)
+  same_vote(session, first, second, 2)
+  prove every id in 0..clause_count { one.is_law[id] == other.is_law[id] }
+}
+
+pub spec fn differ_only_on_the_shelf(first: Draft, second: Draft) -> Bool {
+  every id in 0..clause_count {
+    first[id].bill == second[id].bill and (first[id].bill is none or first[id] == second[id])
+  }
+}
+
+pub spec fn is_same_vote(one: Reading, other: Reading) -> Bool {
+  one.bill == other.bill and one.ballots == other.ballots and one.division == other.division
 }

@@ -78,3 +78,78 @@ proof fn sums_up_to(
     }
   }
 }
+
+// If two drafts' earlier bills went alike, so does this one.
+proof fn same_vote(session: Session, first: Draft, second: Draft, at: BillId) {
+  require differ_only_on_the_shelf(first, second)
+  require every earlier in 0..at {
+    is_same_vote(
+      hold_votes(session, first).readings[earlier],
+      hold_votes(session, second).readings[earlier],
+    )
+  }
+
+  claim is_same_vote(
+    hold_votes(session, first).readings[at],
+    hold_votes(session, second).readings[at],
+  )
+
+  (one, other) = (hold_votes(session, first), hold_votes(session, second))
+  prove every id in 0..clause_count {
+    is_law_before(first, one.is_law, at, id) == is_law_before(second, other.is_law, at, id)
+  }
+
+  same_bill(session, first, second, one, other, at, clause_count)
+  prove one.readings[at].bill == other.readings[at].bill
+  prove every id in 0..faction_count {
+    one.readings[at].histories[id] == other.readings[at].histories[id]
+  } by {
+    cases at
+  }
+
+  prove every id in 0..faction_count {
+    one.readings[at].ballots[id] == other.readings[at].ballots[id]
+  }
+
+  prove one.readings[at].ballots == other.readings[at].ballots
+}
+
+// The clauses above `end` stand alike in both drafts' bill.
+proof fn same_bill(
+  session: Session,
+  first: Draft,
+  second: Draft,
+  one: Outcome,
+  other: Outcome,
+  at: BillId,
+  end: Int,
+) {
+  require differ_only_on_the_shelf(first, second) and 0 <= end <= clause_count
+  require every id in 0..clause_count {
+    is_law_before(first, one.is_law, at, id) == is_law_before(second, other.is_law, at, id)
+  }
+
+  require is_drawn_up(session, first, one, at) and is_drawn_up(session, second, other, at)
+
+  claim every id in 0..end { one.readings[at].bill[id] == other.readings[at].bill[id] }
+
+  if end == 0 { return }
+  id = ClauseId(end - 1)
+  same_bill(session, first, second, one, other, at, id)
+  prove cost_before(session, first, one.is_law, at)
+    == cost_before(session, second, other.is_law, at)
+  prove cost_above(session, first, one.readings[at].bill, id)
+    == cost_above(session, second, other.readings[at].bill, id)
+  prove one.readings[at].bill[id] == other.readings[at].bill[id]
+}
+
+spec fn is_drawn_up(session: Session, draft: Draft, outcome: Outcome, at: BillId) -> Bool {
+  every id in 0..clause_count {
+    outcome.readings[at].bill[id]
+      == if draft[id].bill == some(at) {
+        standing_due(session, draft, outcome, at, id)
+      } else {
+        :absent
+      }
+  }
+}
