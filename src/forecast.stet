@@ -8,6 +8,9 @@ import ./plan { Plan }
 // One number for each faction.
 pub type Opinions = [Int; faction_count]
 
+// Whether each faction votes aye on a bill.
+type Backers = [Bool; faction_count]
+
 // What each clause of a plan adds to the opinions of whichever bill it goes in.
 pub type Appeals = [Opinions; clause_count]
 
@@ -53,35 +56,60 @@ pub fn Forecast.placing(self, appeal: Opinions, bill: BillId?) -> Forecast {
   next
 }
 
-// Whether all three bills could pass, by different majorities. Each faction that could vote aye is
-// taken to, and it's sure to if every clause is placed, or the bill can't pass without it.
+// Whether all three bills could pass, by different majorities.
 pub fn Forecast.could_win(self, factions: Chamber, is_complete: Bool) -> Bool {
-  var best_moods: Opinions = [0; faction_count]
-  var backers = [[false; faction_count]; bill_count], is_sure = [true; bill_count]
+  var best_moods: Opinions = [0; faction_count], possible = [[false; faction_count]; bill_count]
   for bill in 0..bill_count {
-    var lead = 0
-    for at, bloc in factions {
-      backers[bill][at] = @opinions[bill][at] + @hopes[at] + best_moods[at] > 0
-      lead += if backers[bill][at] { bloc.seats } else { -bloc.seats }
-    }
-
+    possible[bill] = @possible_backers(bill, best_moods)
+    lead = lead_of(factions, possible[bill])
     if lead <= 0 { return false }
 
-    for at, bloc in factions {
-      if not backers[bill][at] {
-        best_moods[at] += bloc.temper.after_no
-      } else if is_complete or lead <= 2 * bloc.seats {
-        best_moods[at] += bloc.temper.after_aye
-      } else {
-        best_moods[at] += max(bloc.temper.after_aye, bloc.temper.after_no)
-        is_sure[bill] = false
-      }
-    }
-
-    for earlier in 0..bill {
-      if is_sure[bill] and backers[bill] == backers[earlier] { return false }
-    }
+    sure = if is_complete { possible[bill] } else { needed_backers(factions, possible[bill], lead) }
+    if sure == possible[bill] and possible[..bill].has(sure) { return false }
+    best_moods = best_moods_after(factions, best_moods, possible[bill], sure)
   }
 
   true
+}
+
+fn Forecast.possible_backers(self, bill: BillId, moods: Opinions) -> Backers {
+  var backers = [false; faction_count]
+  for at in 0..faction_count {
+    backers[at] = @opinions[bill][at] + @hopes[at] + moods[at] > 0
+  }
+
+  backers
+}
+
+// The ayes less the noes.
+fn lead_of(factions: Chamber, backers: Backers) -> Int {
+  var lead = 0
+  for at, bloc in factions {
+    lead += if backers[at] { bloc.seats } else { -bloc.seats }
+  }
+
+  lead
+}
+
+// Returns those that the bill can't pass without.
+fn needed_backers(factions: Chamber, backers: Backers, lead: Int) -> Backers {
+  var needed = [false; faction_count]
+  for at, bloc in factions { needed[at] = backers[at] and lead <= 2 * bloc.seats }
+  needed
+}
+
+// A faction that could vote either way is taken to be left in the better mood.
+fn best_moods_after(
+  factions: Chamber,
+  moods: Opinions,
+  possible: Backers,
+  sure: Backers,
+) -> Opinions {
+  var after = copy moods
+  for at, bloc in factions {
+    (if_aye, if_no) = (bloc.temper.after_aye, bloc.temper.after_no)
+    after[at] += if sure[at] { if_aye } else if possible[at] { max(if_aye, if_no) } else { if_no }
+  }
+
+  after
 }
