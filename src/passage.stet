@@ -317,11 +317,11 @@ spec fn cost_of(session: Session, draft: Draft, id: ClauseId) -> Int {
   session.clauses[id].cost(draft[id].funding)
 }
 
-spec fn cost_of_laws(session: Session, draft: Draft, is_law: [Bool; clause_count]) -> Int {
+pub spec fn cost_of_laws(session: Session, draft: Draft, is_law: [Bool; clause_count]) -> Int {
   range_list(0, clause_count).sum(id => if is_law[id] { cost_of(session, draft, id) } else { 0 })
 }
 
-spec fn points_of_laws(session: Session, draft: Draft, is_law: [Bool; clause_count]) -> Int {
+pub spec fn points_of_laws(session: Session, draft: Draft, is_law: [Bool; clause_count]) -> Int {
   range_list(0, clause_count)
     .sum(id => if is_law[id] { session.clauses[id].points(draft[id].funding) } else { 0 })
 }

@@ -1,7 +1,10 @@
 // Which promises a draft is meant to keep, and how well funded. That settles its score and its
 // cost, whatever bills they go in.
 import ./agenda { ClauseId, Draft, Funding, Placement, bill_count, clause_count }
-import ./passage { Session }
+import ./passage { Session, cost_of_laws, hold_votes, points_of_laws }
+import ./route { change_count, is_change }
+
+part proofs/plan
 
 pub data Plan {
   laws: [Funding?; clause_count],  // This is none for a clause that isn't to take effect.
@@ -12,12 +15,19 @@ pub data Plan {
 // Clauses are decided from the top. Until its turn, each scores the most that it can and costs
 // nothing.
 pub fn Plan.new(session: Session) -> Plan {
+  claim result.adds_up(session, 0)
+
   var score = 0
   for clause in session.clauses { score += clause.points(:lavish) }
   Plan { laws: [none; clause_count], score, cost: 0 }
 }
 
 pub fn Plan.deciding(self, session: Session, id: ClauseId, law: Funding?) -> Plan {
+  claim if @adds_up(session, id) { result.adds_up(session, id + 1) }
+  claim every other in 0..clause_count {
+    result.laws[other] == if other == id { law } else { @laws[other] }
+  }
+
   clause = session.clauses[id]
   var plan = self
   plan.laws[id] = law
@@ -27,6 +37,7 @@ pub fn Plan.deciding(self, session: Session, id: ClauseId, law: Funding?) -> Pla
     plan.cost += clause.cost(funding)
   }
 
+  proof one_more_decided(self, plan, session, id)
   plan
 }
 
