@@ -3,6 +3,8 @@ import ./agenda { BillId, Draft, bill_count }
 import ./chamber { faction_count, is_same_coalition }
 import ./passage { Outcome, Session, hold_votes }
 
+part proofs/puzzle
+
 // Counts the different coalitions that passed a bill.
 pub fn majority_count(outcome: Outcome) -> Size {
   var count: Size = 0

@@ -1,6 +1,8 @@
 // How far one draft is from another, and which of two drafts the whip would rather aim for.
 import ./agenda { ClauseId, Draft, Placement, clause_count, multiplier }
 
+part proofs/route
+
 // A draft to aim for, with its score and the number of changes that lead to it from the player's.
 pub data Route { draft: Draft, score: Int, changes: Int }
 
@@ -19,7 +21,7 @@ pub fn is_change(from: Placement, to: Placement) -> Bool {
 }
 
 pub fn change_count(from: Draft, to: Draft) -> Int {
-  claim result == range_list(0, clause_count).count(id => is_change(from[id], to[id]))
+  claim result == range_list(0, clause_count).sum(id => Int(is_change(from[id], to[id])))
 
   var count = 0
   for id in 0..clause_count { count += Int(is_change(from[id], to[id])) }
@@ -63,6 +65,8 @@ pub spec fn outranks(first: Route, second: Route) -> Bool {
 
 // Writes a digit for each clause, from the top, so that the topmost difference decides.
 pub spec fn as_number(draft: Draft) -> Int {
+  opaque
+
   digit(draft[0]) * 100_000_000
     + digit(draft[1]) * 10_000_000
     + digit(draft[2]) * 1_000_000

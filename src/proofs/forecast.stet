@@ -421,3 +421,16 @@ proof fn votes_by_appeal(
       == range_list(0, clause_count).sum(id => bloc.stances[id].appeal(reading.bill[id]))
   }
 }
+
+pub proof fn only_placed_bills_count(
+  forecast: Forecast,
+  appeals: Appeals,
+  first: Draft,
+  second: Draft,
+  is_placed: [Bool; clause_count],
+) {
+  require forecast.adds_up(appeals, first, is_placed)
+  require every id in 0..clause_count { not is_placed[id] or first[id].bill == second[id].bill }
+
+  claim forecast.adds_up(appeals, second, is_placed)
+}
