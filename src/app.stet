@@ -4,7 +4,7 @@ import ./generator
 import ./passage { Outcome, hold_votes }
 import ./puzzle { Puzzle, is_win }
 import ./route { Route, first_change }
-import ./search
+import ./search { is_best_possible, wins_with }
 
 pub type Screen = help | drafting | results
 
@@ -32,6 +32,33 @@ pub type App {
   // How often the whip has advised. Asking again is free until the draft changes.
   pub readonly tips: Size = 0,
   is_tip_counted: Bool = false,
+}
+  claim is_best_possible(@puzzle, @best_possible)
+
+  // The best so far is a real win, and the draft in the table never beats it.
+  claim if @best is some(best) {
+    wins_with(@puzzle, best.draft, 0)
+      and best.score == hold_votes(@puzzle.session, best.draft).score
+  }
+  claim not beats(@puzzle, @draft, @best)
+
+  // It only gives way to a draft that's in the table and beats it.
+  claim every method except [next_session] {
+    @puzzle == old @puzzle
+      and (@best == old @best
+        or (@best?.draft == some(@draft) and beats(@puzzle, @draft, old @best)))
+  }
+
+  // No clue or tip is ever forgotten, and a tip is free only if one was counted on this very draft.
+  claim every method except [next_session] {
+    @tips >= old @tips
+      and every id in 0..clause_count { @advised[id] or not (old @advised)[id] }
+      and (not @is_tip_counted
+        or (@draft == old @draft and (old @is_tip_counted or @tips > old @tips)))
+  }
+
+spec fn beats(puzzle: Puzzle, draft: Draft, best: Win?) -> Bool {
+  wins_with(puzzle, draft, if best is some(win) { win.score + 1 } else { 0 })
 }
 
 pub fn App.new(number: u32) -> App {
@@ -159,14 +186,14 @@ fn App.redraft(edit self, draft: Draft) {
 
 // Every change of the draft ends here.
 fn App.put_on_table(edit self, draft: Draft) {
-  @draft = draft
-  @remark = none
-  @is_tip_counted = false
-
-  outcome = @outcome()
+  outcome = hold_votes(@puzzle.session, draft)
   if is_win(outcome, @puzzle.target) and outcome.score >= @score_to_reach() {
     @best = Win { draft, score: outcome.score }
   }
+
+  @draft = draft
+  @remark = none
+  @is_tip_counted = false
 }
 
 // The lowest score with which a win would beat the best so far.

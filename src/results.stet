@@ -67,6 +67,11 @@ fn headline(app: App, outcome: Outcome) -> Text {
     result.starts_with("The clerk") or result.starts_with("You win!")
   }
 
+  // It owns up to every clue and every tip.
+  claim if result.starts_with("You win!") {
+    result.ends_with(", with {help_taken(app.advice_count(), app.tips)}.")
+  }
+
   kept = "{outcome.is_law.count(is_law => is_law)} of {clause_count} promises kept"
   if is_win(outcome, app.puzzle.target) {
     clues = app.advice_count()
@@ -86,6 +91,9 @@ fn headline(app: App, outcome: Outcome) -> Text {
 }
 
 fn help_taken(clues: Size, tips: Size) -> Text {
+  claim if clues > 0 { result.starts_with(clues.with_noun("clue", "clues")) }
+  claim if tips > 0 { result.ends_with(tips.with_noun("tip", "tips")) }
+
   match (clues, tips) {
     (0, 0) => "no clues"
     (_, 0) => clues.with_noun("clue", "clues")
