@@ -3,8 +3,10 @@ import ./agenda { BillId, ClauseId, Draft, Funding, Placement, blank_draft, clau
 import ./generator
 import ./passage { Outcome, hold_votes }
 import ./puzzle { Puzzle, is_win }
-import ./route { Route, first_change }
+import ./route { Route, change_count, first_change, is_change }
 import ./search { is_best_possible, wins_with }
+
+part proofs/app
 
 pub type Screen = help | drafting | results
 
@@ -56,10 +58,6 @@ pub type App {
       and (not @is_tip_counted
         or (@draft == old @draft and (old @is_tip_counted or @tips > old @tips)))
   }
-
-spec fn beats(puzzle: Puzzle, draft: Draft, best: Win?) -> Bool {
-  wins_with(puzzle, draft, if best is some(win) { win.score + 1 } else { 0 })
-}
 
 pub fn App.new(number: u32) -> App {
   puzzle = generator.deal(number)
@@ -135,6 +133,17 @@ pub fn App.advice_count(self) -> Size { @advised.count(is_advised => is_advised)
 
 // Moves the cursor to the whip's clause.
 pub fn App.ask_whip(edit self) {
+  claim @draft == old @draft and @best == old @best and @bill == old @bill
+
+  // What the whip says is true, and advice is always counted.
+  claim match @remark {
+    some(:nudge(changes, score)) =>
+      is_nearest(@puzzle, @draft, @best, changes, score) and @is_tip_counted
+    some(:nothing_better) =>
+      @best is some(best) and best.score == @best_possible and @tips == old @tips
+    else => false
+  }
+
   (route, clause) = @consult_whip() else return
   @point_at(clause, @bill)
   @remark = :nudge(route.changes, route.score)
@@ -142,16 +151,63 @@ pub fn App.ask_whip(edit self) {
 
 // Makes the first of the changes that the whip advises.
 pub fn App.follow_whip(edit self) {
+  // It makes one change, and that leaves one fewer to make for the same score. So pressing W again
+  // and again beats the best so far in just the number of changes that the whip first named.
+  claim every changes: Int {
+    every score: Int {
+      if is_nearest(@puzzle, old @draft, old @best, changes, score) {
+        change_count(old @draft, @draft) == 1
+          and (old @is_tip_counted or @tips == old @tips + 1)
+          and if changes == 1 {
+            @best is some(best) and best.draft == @draft and best.score == score and @remark is none
+          } else {
+            @best == old @best
+              and is_nearest(@puzzle, @draft, @best, changes - 1, score)
+              and @remark is some(:progress(left))
+              and left == changes - 1
+          }
+      }
+    }
+  }
+
   (route, clause) = @consult_whip() else return
   advice = route.draft[clause]
+  spec before = self
   @point_at(clause, advice.bill else @bill)
-  if advice.bill is none { @shelve() } else { @place(advice) }
+  @place(if advice.bill is none { Placement { ..@draft[clause], bill: none } } else { advice })
+  prove @puzzle == before.puzzle and before.draft == old @draft and before.best == old @best
+  proof one_change_nearer(@puzzle, before.draft, before.best, route, clause, @draft)
+  prove if route.changes == 1 {
+    @best is some(best) and best.draft == @draft and best.score == route.score
+  } else {
+    @best == before.best
+  }
+
+  proof only_one_nearest(@puzzle, before.draft, before.best, route.changes, route.score)
   if route.changes > 1 { @remark = :progress(route.changes - 1) }
 }
 
 // Returns the whip's goal and its clause, for a tip. If nothing beats the best so far, the whip
 // says so for free.
 fn App.consult_whip(edit self) -> (Route, ClauseId)? {
+  claim @puzzle == old @puzzle
+    and @draft == old @draft
+    and @best == old @best
+    and @bill == old @bill
+  claim if result is some((route, clause)) {
+    is_goal(@puzzle, @draft, @best, route)
+      and is_change(@draft[clause], route.draft[clause])
+      and is_nearest(@puzzle, @draft, @best, route.changes, route.score)
+      and @is_tip_counted
+      and @tips == old @tips + Int(not old @is_tip_counted)
+  } else {
+    @remark == some(:nothing_better)
+      and @tips == old @tips
+      and @best is some(best)
+      and best.score == @best_possible
+      and every draft: Draft { not beats(@puzzle, draft, @best) }
+  }
+
   route = search.best_route(@puzzle, @draft, @score_to_reach()) else {
     @remark = :nothing_better
     return none
@@ -172,12 +228,21 @@ pub fn App.restore_best(edit self) {
 }
 
 fn App.place(edit self, placement: Placement) {
+  claim @clause == old @clause and @tips == old @tips
+  claim every id in 0..clause_count {
+    @draft[id] == if id == @clause { placement } else { (old @draft)[id] }
+  }
+
+  claim if @draft != old @draft { @remark is none }
+
   var draft = copy @draft
   draft[@clause] = placement
   @redraft(draft)
 }
 
 fn App.redraft(edit self, draft: Draft) {
+  claim @draft == draft and (draft == old @draft or @remark is none)
+
   if draft == @draft { return }
 
   @earlier_drafts.push(@draft)
@@ -199,4 +264,25 @@ fn App.put_on_table(edit self, draft: Draft) {
 // The lowest score with which a win would beat the best so far.
 fn App.score_to_reach(self) -> Int {
   if @best is some(best) { best.score + 1 } else { 0 }
+}
+
+spec fn beats(puzzle: Puzzle, draft: Draft, best: Win?) -> Bool {
+  wins_with(puzzle, draft, if best is some(win) { win.score + 1 } else { 0 })
+}
+
+// So many changes from mine beat the best with this score. No fewer would do, and as many score no
+// more.
+spec fn is_nearest(puzzle: Puzzle, mine: Draft, best: Win?, changes: Int, score: Int) -> Bool {
+  any goal: Draft {
+    beats(puzzle, goal, best)
+      and change_count(mine, goal) == changes
+      and hold_votes(puzzle.session, goal).score == score
+  }
+    and every rival: Draft {
+      if beats(puzzle, rival, best) {
+        change_count(mine, rival) > changes
+          or (change_count(mine, rival) == changes
+            and hold_votes(puzzle.session, rival).score <= score)
+      }
+    }
 }

@@ -1,0 +1,50 @@
+// Why each of the whip's changes brings the same goal one change nearer.
+part of app
+
+spec fn is_goal(puzzle: Puzzle, mine: Draft, best: Win?, goal: Route) -> Bool {
+  beats(puzzle, goal.draft, best) and goal == search.route_to(puzzle, mine, goal.draft)
+}
+
+proof fn one_change_nearer(
+  session: Puzzle,
+  before: Draft,
+  best: Win?,
+  goal: Route,
+  id: ClauseId,
+  after: Draft,
+) {
+  require is_goal(session, before, best, goal)
+    and is_nearest(session, before, best, goal.changes, goal.score)
+  require is_change(before[id], goal.draft[id]) and not is_change(after[id], goal.draft[id])
+  require every other in 0..clause_count { other == id or after[other] == before[other] }
+
+  claim change_count(before, after) == 1 and goal.changes >= 1
+  claim is_nearest(session, after, best, goal.changes - 1, goal.score)
+  claim beats(session, after, best) == (goal.changes == 1)
+  claim if goal.changes == 1 { hold_votes(session.session, after).score == goal.score }
+
+  route.no_changes(after, after)
+  route.no_changes(after, goal.draft)
+  route.one_change(before, after, id, after)
+  route.one_change(before, after, id, goal.draft)
+  prove change_count(after, goal.draft) == goal.changes - 1
+  prove every rival: Draft {
+    change_count(after, rival) >= change_count(before, rival) - 1
+  } by {
+    route.one_change(before, after, id, rival)
+  }
+
+  if goal.changes == 1 { puzzle.the_shelf_wins_nothing(session, after, goal.draft) }
+}
+
+proof fn only_one_nearest(session: Puzzle, mine: Draft, best: Win?, changes: Int, score: Int) {
+  require is_nearest(session, mine, best, changes, score)
+
+  claim every other_changes: Int {
+    every other_score: Int {
+      if is_nearest(session, mine, best, other_changes, other_score) {
+        other_changes == changes and other_score == score
+      }
+    }
+  }
+}
