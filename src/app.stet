@@ -175,7 +175,6 @@ pub fn App.follow_whip(edit self) {
   spec before = self
   @point_at(clause, advice.bill else @bill)
   @place(if advice.bill is none { Placement { ..@draft[clause], bill: none } } else { advice })
-  prove @puzzle == before.puzzle and before.draft == old @draft and before.best == old @best
   proof one_change_nearer(@puzzle, before.draft, before.best, route, clause, @draft)
   prove if route.changes == 1 {
     @best is some(best) and best.draft == @draft and best.score == route.score
@@ -183,7 +182,6 @@ pub fn App.follow_whip(edit self) {
     @best == before.best
   }
 
-  proof only_one_nearest(@puzzle, before.draft, before.best, route.changes, route.score)
   if route.changes > 1 { @remark = :progress(route.changes - 1) }
 }
 

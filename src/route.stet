@@ -46,10 +46,6 @@ pub fn Route.is_better_than(self, other: Route) -> Bool {
   if @changes != other.changes { return @changes < other.changes }
   if @score != other.score { return @score > other.score }
   id = first_change(@draft, other.draft) else return false
-  prove (digit(@draft[id]) < digit(other.draft[id]))
-      == (as_number(@draft) < as_number(other.draft)) by {
-    cases id
-  }
 
   position(@draft[id]) < position(other.draft[id])
 }

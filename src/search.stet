@@ -50,8 +50,6 @@ pub fn best_possible(puzzle: Puzzle) -> Int {
 
   var draft = copy puzzle.solution, score: Int = hold_votes(puzzle.session, draft).score
   while best_route(puzzle, draft, score + 1) is some(better) {
-    invariant wins_with(puzzle, draft, score)
-
     draft = better.draft
     score = better.score
   }
@@ -80,7 +78,6 @@ fn Search.choose_laws(self, edit best: Route?, plan: Plan, changes: Int, id: Dep
   }
 
   for at, law in law_choices {
-    invariant @improves(old best, best)
     invariant every rival: Draft {
       if @is_candidate(plan, id, rival) and law_choices[..at].has(law_in(session, rival, id)) {
         @is_covered(best, rival)
@@ -114,7 +111,6 @@ fn Search.choose_bills(self, edit best: Route?, job: Job, sketch: Sketch) {
   }
 
   for at, bill in bill_choices {
-    invariant @improves(old best, best)
     invariant every rival: Draft {
       if @could_become(job, sketch, rival) and bill_choices[..at].has(rival[id].bill) {
         @is_covered(best, rival)
@@ -146,11 +142,6 @@ fn Search.try_bill(self, edit best: Route?, job: Job, sketch: Sketch, id: Clause
   if not forecast.could_win(session.chamber, is_complete: not is_placed.has(false)) { return }
 
   for at, funding in Funding.all {
-    invariant @improves(old best, best)
-    invariant every other in 0..clause_count {
-      other == id or draft[other] == sketch.bound.draft[other]
-    }
-
     invariant every rival: Draft {
       if @could_become(job, sketch, rival)
           and rival[id].bill == bill

@@ -23,11 +23,9 @@ proof fn one_change_nearer(
   claim beats(session, after, best) == (goal.changes == 1)
   claim if goal.changes == 1 { hold_votes(session.session, after).score == goal.score }
 
-  route.no_changes(after, after)
   route.no_changes(after, goal.draft)
   route.one_change(before, after, id, after)
   route.one_change(before, after, id, goal.draft)
-  prove change_count(after, goal.draft) == goal.changes - 1
   prove every rival: Draft {
     change_count(after, rival) >= change_count(before, rival) - 1
   } by {
@@ -35,16 +33,4 @@ proof fn one_change_nearer(
   }
 
   if goal.changes == 1 { puzzle.the_shelf_wins_nothing(session, after, goal.draft) }
-}
-
-proof fn only_one_nearest(session: Puzzle, mine: Draft, best: Win?, changes: Int, score: Int) {
-  require is_nearest(session, mine, best, changes, score)
-
-  claim every other_changes: Int {
-    every other_score: Int {
-      if is_nearest(session, mine, best, other_changes, other_score) {
-        other_changes == changes and other_score == score
-      }
-    }
-  }
 }

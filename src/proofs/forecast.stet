@@ -110,10 +110,6 @@ proof fn clears_bill(
   needed_backers_vote_aye(factions, ayes[bill], possible[bill])
   sure = sure_of(factions, possible[bill], is_complete)
   prove is_between(sure, ayes[bill], possible[bill])
-  prove if sure == possible[bill] { ayes[bill] == sure }
-  prove every earlier in 0..bill {
-    if sure == possible[bill] and possible[earlier] == sure { ayes[earlier] == sure }
-  }
 }
 
 proof fn stays_on_track(
@@ -334,7 +330,6 @@ proof fn a_majority_has_a_margin(session: Session, draft: Draft, bill: BillId) {
   claim margin(session.chamber, backers_in(hold_votes(session, draft), bill)) > 0
 
   ballots = hold_votes(session, draft).readings[bill].ballots
-  prove divide(session.chamber, ballots).passed()
   a_division_has_a_margin(session.chamber, ballots, backers_in(hold_votes(session, draft), bill))
 }
 
@@ -368,9 +363,8 @@ proof fn mood_by_history(
 
   (first, second) =
     (outcome.readings[0].ballots[at].is_aye(), outcome.readings[1].ballots[at].is_aye())
-  prove ayes_in(outcome)[0][at] == first and ayes_in(outcome)[1][at] == second
-  prove history.ayes == Int(bill > 0 and first) + Int(bill > 1 and second) by { cases bill }
-  prove history.noes == Int(bill > 0 and not first) + Int(bill > 1 and not second) by { cases bill }
+  prove history.ayes == Int(bill > 0 and first) + Int(bill > 1 and second)
+  prove history.noes == Int(bill > 0 and not first) + Int(bill > 1 and not second)
 }
 
 proof fn a_veto_outweighs_the_rest(appeals: Appeals, draft: Draft, bill: BillId, at: FactionId) {

@@ -140,7 +140,6 @@ proof fn same_bill(
     == cost_before(session, second, other.is_law, at)
   prove cost_above(session, first, one.readings[at].bill, id)
     == cost_above(session, second, other.readings[at].bill, id)
-  prove one.readings[at].bill[id] == other.readings[at].bill[id]
 }
 
 spec fn is_drawn_up(session: Session, draft: Draft, outcome: Outcome, at: BillId) -> Bool {

@@ -22,6 +22,5 @@ proof fn same_votes_win_alike(one: Outcome, other: Outcome, target: Size) {
 
   claim is_win(one, target) == is_win(other, target)
 
-  prove every at in 0..bill_count { one.readings[at].passed() == other.readings[at].passed() }
   prove each_finds_its_own_majority(one) == each_finds_its_own_majority(other)
 }

@@ -105,11 +105,6 @@ proof fn a_plan_is_a_bound(search: Search, choices: Plan, end: Int, bound: Route
       plan.a_forced_change_is_made(choices, search.puzzle.session, search.mine, rival, id)
     }
 
-    sum_le(
-      range_list(0, clause_count),
-      id => Int(id < end and choices.forces_change(search.mine, id)),
-      id => Int(is_change(search.mine[id], rival[id])),
-    )
     prove bound.changes <= change_count(search.mine, rival)
   }
 }
@@ -161,18 +156,12 @@ proof fn a_sketch_is_a_bound(search: Search, job: Job, sketch: Sketch) {
   } by {
     plan.totals_are_bounds(job.plan, search.puzzle.session, rival, clause_count)
     route.lower_digits_come_first(sketch.bound.draft, rival)
-    prove every id in 0..clause_count {
-      search.certain_change(job, sketch, id) <= Int(is_change(search.mine[id], rival[id]))
-    } by {
-      plan.a_forced_change_is_made(job.plan, search.puzzle.session, search.mine, rival, id)
-    }
 
     sum_le(
       range_list(0, clause_count),
       id => search.certain_change(job, sketch, id),
       id => Int(is_change(search.mine[id], rival[id])),
     )
-    prove sketch.bound.changes <= change_count(search.mine, rival)
   }
 }
 
