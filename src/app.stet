@@ -110,6 +110,7 @@ fn App.fund(edit self, funding: Funding) { @place(Placement { ..@draft[@clause],
 // Places and funds the clause under the cursor as the solution does.
 pub fn App.ask_clerk(edit self) {
   claim @clause == old @clause and @draft[@clause] == @puzzle.solution[@clause]
+  claim @advised[@clause]
 
   // A clue leaves the rest of the player's work alone, and the session too.
   claim @puzzle == old @puzzle
@@ -124,12 +125,17 @@ pub fn App.ask_clerk(edit self) {
 pub fn App.show_solution(edit self) {
   // The player is shown a win in the very session that they were playing.
   claim @puzzle == old @puzzle and is_win(hold_votes(@puzzle.session, @draft), @puzzle.target)
+  claim @advice_count() == clause_count
 
   @advised = [true; clause_count]
   @redraft(@puzzle.solution)
 }
 
-pub fn App.advice_count(self) -> Size { @advised.count(is_advised => is_advised) }
+pub fn App.advice_count(self) -> Size {
+  claim result == range_list(0, clause_count).count(id => @advised[id])
+
+  @advised.count(is_advised => is_advised)
+}
 
 // Moves the cursor to the whip's clause.
 pub fn App.ask_whip(edit self) {
