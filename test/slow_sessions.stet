@@ -7,7 +7,7 @@ import tasks
 import extra/tui
 
 // Session 75 has eleven million wins. The others were the slowest in a survey of the sessions.
-const sessions = [75, 12169, 12784, 346695, 454555]
+const sessions = [75, 12169, 12784, 346695, 454555, 1656301, 1662639]
 
 // Sends the keys, and waits for the screen to show `text`.
 fn expect_quickly(terminal: net.Conn, edit screen: tui.Pane, keys: Str, text: Str) {
