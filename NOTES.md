@@ -37,8 +37,8 @@
 - A clue follows that one solution, so it may spoil a draft that was heading for another. Clues cost
   no points, but the results count them, even if they're undone.
 - "The clerk saves the day" only if I've seen all nine clues and the draft is exactly the clerk's,
-  in every bill and funding. Any other win says "You win!", with the number of clues, which may be 9,
-  and of tips. It leaves out a count of 0, and says "with no clues" if both are.
+  in every bill and funding. Any other win says "You win!", with the number of clues, which may be
+  9, and of tips. It leaves out a count of 0, and says "with no clues" if both are.
 - The best so far is the highest score of any winning draft that has stood in the table this
   session, whoever made it, voted on or not. Undoing doesn't lower it. `b` brings back the first
   draft that reached it, as one move, and leaves the cursor alone. Before any win it does nothing.
