@@ -1,5 +1,11 @@
 # Notes
 
+## Open question
+Should coming back to a session bring back its clues and tips? The ticket for `p` names only the
+draft and the best so far, and says that the session otherwise opens as a new one does. But then
+`S`, `n` and `p` would make the clerk's draft a win "with no clues", against rule 12. So for now
+they come back too.
+
 ## Rules that must always hold
 1. A faction votes just as the preferences on my screen say, counting only the bills that have
    already passed.
@@ -14,7 +20,9 @@
 10. Pressing `W` again and again beats my best so far in just the number of changes that the whip
     first named, and no fewer would do.
 11. Some draft wins with the best possible score, and none wins with more.
-12. "You win!" never hides a clue or a tip that I've had in that session.
+12. "You win!" never hides a clue or a tip that I've had in that session, on any visit.
+13. Leaving a session and coming back never changes my draft or my best so far.
+14. What I do in one session never changes another's draft or best so far.
 
 ## Other rules that a player would notice
 - A win is all three bills passed, no two with exactly the same factions in favor, and the target
@@ -57,8 +65,12 @@
   `u` could undo changes it, even funding a shelved clause, and so does `u`. Being told that nothing
   is better is free. Tips cost no points, and undoing doesn't uncount them.
 - In any session, starting and every key take under a second, and moving and drafting are instant.
-- Sessions are numbered from 0 to 4294967295. `n` deals the next, and drops the draft, the clues,
-  the tips and the best so far. Neither `n` nor `q` asks first.
+- Sessions are numbered from 0 to 4294967295, in a circle. `n` goes to the next and `p` to the one
+  before, played or not, and only from the results. Neither they nor `q` ask first.
+- Until I quit, every session that I leave keeps its draft, with the funding on the shelf, its best
+  so far, its clues and its tips. That's no change of the draft, so advice that was free still is.
+- `n` and `p` open the drafting screen, with the cursor on the top clause in Bill I, no words from
+  the whip and nothing to undo. An unplayed session has a blank table and no best so far.
 - The help's table lists the keys for drafting, and they work once the help is closed. Its bottom
   line has the keys for the help itself.
 - In a window that's too small, the game says so and takes no moves.
