@@ -45,14 +45,14 @@ pub type App {
   claim not beats(@puzzle, @draft, @best)
 
   // It only gives way to a draft that's in the table and beats it.
-  claim every method except [next_session] {
+  claim every method except [next_session, previous_session] {
     @puzzle == old @puzzle
       and (@best == old @best
         or (@best?.draft == some(@draft) and beats(@puzzle, @draft, old @best)))
   }
 
   // No clue or tip is ever forgotten, and a tip is free only if one was counted on this very draft.
-  claim every method except [next_session] {
+  claim every method except [next_session, previous_session] {
     @tips >= old @tips
       and every id in 0..clause_count { @advised[id] or not (old @advised)[id] }
       and (not @is_tip_counted
@@ -64,8 +64,10 @@ pub fn App.new(number: u32) -> App {
   App { number, puzzle, best_possible: search.best_possible(puzzle) }
 }
 
-// The numbers start again after the last one.
+// The numbers go round in a circle.
 pub fn App.next_session(edit self) { self = App.new(@number +% 1) }
+
+pub fn App.previous_session(edit self) { self = App.new(@number -% 1) }
 
 pub fn App.outcome(self) -> Outcome { hold_votes(@puzzle.session, @draft) }
 

@@ -72,6 +72,7 @@ fn do_as_said(edit app: App, action: Str, nth: Int) {
     "help" | "these rules" => app.open(:help)
     "draft the bills" | "keep drafting" => app.open(:drafting)
     "next session" => app.next_session()
+    "previous" => app.previous_session()
     "quit" => {}
     else => panic("no meaning is known for {action}")
   }
@@ -96,7 +97,7 @@ fn check_hint(screen: Screen, hint: Hint) {
 }
 
 test "each key on a screen's bottom line does there what the line says" {
-  (screen, count) = each((Screen.help, 2), (Screen.drafting, 8), (Screen.results, 4))
+  (screen, count) = each((Screen.help, 2), (Screen.drafting, 8), (Screen.results, 5))
   var game = game_on(screen)
   named = bottom_line(game.press(""))
   expect game.app.screen == screen and named.size == count

@@ -120,11 +120,13 @@ fn results_screen(edit app: App, outcome: Outcome) {
   key_line([
     ("Enter", "keep drafting"),
     ("n", "next session"),
+    ("p", "previous"),
     ("S", "show a solution"),
     ("q", "quit"),
   ])
   if is_dismissed() { app.open(:drafting) }
   if ui.is_pressed(:char('n')) { app.next_session() }
+  if ui.is_pressed(:char('p')) { app.previous_session() }
   if ui.is_pressed(:char('S')) { app.show_solution() }
 }
 
