@@ -1,6 +1,7 @@
 // The game in progress, and what the player can do to it.
 import ./agenda { BillId, ClauseId, Draft, Funding, Placement, blank_draft, clause_count }
 import ./generator
+import ./paged_map { PagedMap }
 import ./passage { Outcome, hold_votes }
 import ./puzzle { Puzzle, is_win }
 import ./route { Route, change_count, first_change, is_change }
@@ -14,6 +15,16 @@ pub data Win { draft: Draft, score: Size }
 
 // What the whip has just said, which is about the clause under the cursor.
 pub type Remark = nudge(changes: Int, score: Int) | progress(changes_left: Int) | nothing_better
+
+// What's kept of a session when the player leaves it. The clues and tips go with the draft, or
+// leaving and coming back would pass the clerk's work off as the player's.
+data Work {
+  draft: Draft,
+  best: Win?,
+  advised: [Bool; clause_count],
+  tips: Size,
+  is_tip_counted: Bool,
+}
 
 pub type App {
   pub readonly screen: Screen = :drafting,
@@ -34,6 +45,8 @@ pub type App {
   // How often the whip has advised. Asking again is free until the draft changes.
   pub readonly tips: Size = 0,
   is_tip_counted: Bool = false,
+  // Each session's work as it was last left, by the session's number.
+  set_aside: PagedMap<Work> = PagedMap.new(),
 }
   claim is_best_possible(@puzzle, @best_possible)
 
@@ -45,14 +58,14 @@ pub type App {
   claim not beats(@puzzle, @draft, @best)
 
   // It only gives way to a draft that's in the table and beats it.
-  claim every method except [next_session, previous_session] {
+  claim every method except [go_to, next_session, previous_session] {
     @puzzle == old @puzzle
       and (@best == old @best
         or (@best?.draft == some(@draft) and beats(@puzzle, @draft, old @best)))
   }
 
   // No clue or tip is ever forgotten, and a tip is free only if one was counted on this very draft.
-  claim every method except [next_session, previous_session] {
+  claim every method except [go_to, next_session, previous_session] {
     @tips >= old @tips
       and every id in 0..clause_count { @advised[id] or not (old @advised)[id] }
       and (not @is_tip_counted
@@ -65,9 +78,29 @@ pub fn App.new(number: u32) -> App {
 }
 
 // The numbers go round in a circle.
-pub fn App.next_session(edit self) { self = App.new(@number +% 1) }
+pub fn App.next_session(edit self) { @go_to(@number +% 1) }
 
-pub fn App.previous_session(edit self) { self = App.new(@number -% 1) }
+pub fn App.previous_session(edit self) { @go_to(@number -% 1) }
+
+// Sets this session's work aside, and opens another with whatever was left there.
+fn App.go_to(edit self, number: u32) {
+  @set_aside.put(@number, Work {
+    draft: @draft,
+    best: @best,
+    advised: @advised,
+    tips: @tips,
+    is_tip_counted: @is_tip_counted,
+  })
+
+  self = App { ..App.new(number), set_aside: @set_aside }
+  if @set_aside.get(number) is some(work) {
+    @draft = work.draft
+    @best = work.best
+    @advised = work.advised
+    @tips = work.tips
+    @is_tip_counted = work.is_tip_counted
+  }
+}
 
 pub fn App.outcome(self) -> Outcome { hold_votes(@puzzle.session, @draft) }
 

@@ -171,3 +171,10 @@ test "a better win becomes the best, though it's undone and never voted on" {
   _ = game.press("Sj-jjj+jj2+uuuuub")
   expect game.app.draft == written("3 2+ 2 2 1++ 1+ 2++ 1 1++")
 }
+
+test "an unplayed session opens just as a new game does, but for the work that's set aside" {
+  (key, number) = each(("n", u32(8)), ("p", u32(6)))
+  var game = Game(7, blank_draft)
+  _ = game.press(each("1c", "Sjlw") + "\r" + key)
+  expect App { ..game.app, set_aside: PagedMap.new() } == App.new(number)
+}

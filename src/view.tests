@@ -130,7 +130,7 @@ test "the results draw every member once for each bill" (number: u32) {
 
 test "after the vote, the player can go on drafting or start the next session" {
   expect app_after("1\r\r").screen == :drafting and app_after("1\r\r").draft[0].bill == 0
-  expect app_after("1c\rn") == App.new(8)
+  expect app_after("1c\rn").number == 8
   expect app_after("1n").number == 7
   expect play("\rn", number: u32.max_value()).0.number == 0
 }
