@@ -1,30 +1,30 @@
-import random
+import random { Rng }
 import ./nearby { tidied }
-import ./player { Game }
+import ./player { Game, Page }
 import ./samples { written }
 
 // Each move has a key and a second key, which is the same if it has only one.
-table Move    | key: Str      | other_key: Str {
-  up          | "k"           | "\x1b[A"
-  down        | "j"           | "\x1b[B"
-  left        | "h"           | "\x1b[D"
-  right       | "l"           | "\x1b[C"
-  first_bill  | "1"           | "1"
-  second_bill | "2"           | "2"
-  third_bill  | "3"           | "3"
-  shelve      | "0"           | "\x7f"
-  toggle      | " "           | " "
-  more        | "+"           | "="
-  less        | "-"           | "_"
-  undo        | "u"           | "u"
-  best        | "b"           | "b"
-  nudge       | "w"           | "w"
-  follow      | "W"           | "W"
-  clue        | "c"           | "c"
-  solve       | "S"           | "S"
+table Move    | key: Str       | other_key: Str {
+  up          | "k"            | "\x1b[A"
+  down        | "j"            | "\x1b[B"
+  left        | "h"            | "\x1b[D"
+  right       | "l"            | "\x1b[C"
+  first_bill  | "1"            | "1"
+  second_bill | "2"            | "2"
+  third_bill  | "3"            | "3"
+  shelve      | "0"            | "\x7f"
+  toggle      | " "            | " "
+  more        | "+"            | "="
+  less        | "-"            | "_"
+  undo        | "u"            | "u"
+  best        | "b"            | "b"
+  nudge       | "w"            | "w"
+  follow      | "W"            | "W"
+  clue        | "c"            | "c"
+  solve       | "S"            | "S"
   // These open another screen, press keys that do nothing there, and come back.
-  read_help   | "?1cSubwWn\r" | "?+j?"
-  call_vote   | "\r1cubwW\r"  | "\r+j "
+  read_help   | "?1cSubwWnp\r" | "?+j?"
+  call_vote   | "\r1cubwW\r"   | "\r+j "
 }
 
 // A plain model of the game in progress. The last of `drafts` is the one on the table.
@@ -46,6 +46,13 @@ fn Model.draft(self) -> Draft { @drafts[@drafts.size - 1] }
 fn Model.best(self) -> Win? {
   highest = try @wins.map(win => win.score).max()
   @wins.first_where(win => win.score == highest)
+}
+
+// A session opens with the cursor at the top left, no words from the whip and nothing to undo.
+fn Model.arrive(edit self) {
+  @drafts = [@draft()]
+  (@clause, @bill) = (0, 0)
+  @is_whip_speaking = false
 }
 
 fn Model.make(edit self, move: Move, puzzle: Puzzle) {
@@ -127,25 +134,51 @@ test "the keys agree with a plain model" (number: u32, moves: [(Move, Bool); 30]
 // Generated moves favor a few of the keys, so these are drawn evenly.
 test "and in forty games of forty moves" {
   var rng = random.new(1)
-  for number in 0..40 {
-    moves = List.filled_by(40, _ => (Move.all[rng.below(Move.all.size)], rng.below(2) == 0))
-    check_moves(u32(number), moves)
+  for number in 0..40 { check_moves(u32(number), draw_moves(edit rng, 40)) }
+}
+
+// Each session has a model of its own. The walks cross the end of the numbers, and a page's edge.
+test "and while wandering among sessions with n and p" {
+  var number = each(u32(0), 2, 4096, 4294967295), rng = random.new(number)
+  var game = Game(number, blank_draft), models = Map<u32, Model>()
+  for _ in 0..60 {
+    is_forward = rng.below(2) == 0
+    page = game.press(if is_forward { "\rn" } else { "\rp" })
+    number = u32((Int(number) + if is_forward { 1 } else { -1 }).floor_mod(4294967296))
+    expect game.app.number == number
+
+    puzzle = generator.deal(number)
+    edit model = models.get_or_insert(number, Model {})
+    model.arrive()
+    model.check(game, page, puzzle)
+    play_moves(edit game, edit model, puzzle, draw_moves(edit rng, rng.below(8)))
   }
 }
 
+fn draw_moves(edit rng: Rng, count: Size) -> List<(Move, Bool)> {
+  List.filled_by(count, _ => (Move.all[rng.below(Move.all.size)], rng.below(2) == 0))
+}
+
 fn check_moves(number: u32, moves: [(Move, Bool)]) {
-  puzzle = generator.deal(number)
   var game = Game(number, blank_draft), model = Model {}
+  play_moves(edit game, edit model, generator.deal(number), moves)
+}
+
+fn play_moves(edit game: Game, edit model: Model, puzzle: Puzzle, moves: [(Move, Bool)]) {
   for (move, is_other_key) in moves {
     page = game.press(if is_other_key { move.other_key } else { move.key })
     model.make(move, puzzle)
-    expect game.app.draft == model.draft() and game.app.advice_count() == model.clues.size
-    expect game.app.best == model.best() and game.app.tips == model.tips.size
-    expect page.text(22).starts_with("Whip: ") == model.is_whip_speaking
-    expect game.app.puzzle == puzzle and game.app.screen == :drafting
-    expect page.text(2 + model.clause, 0, 2) == ">"
-    expect page.text(2 + model.clause, 18 + 5 * model.bill, 5).starts_with("[")
+    model.check(game, page, puzzle)
   }
+}
+
+fn Model.check(self, game: Game, page: Page, puzzle: Puzzle) {
+  expect game.app.draft == @draft() and game.app.advice_count() == @clues.size
+  expect game.app.best == @best() and game.app.tips == @tips.size
+  expect page.text(22).starts_with("Whip: ") == @is_whip_speaking
+  expect game.app.puzzle == puzzle and game.app.screen == :drafting
+  expect page.text(2 + @clause, 0, 2) == ">"
+  expect page.text(2 + @clause, 18 + 5 * @bill, 5).starts_with("[")
 }
 
 test "b does nothing before any win" {
