@@ -48,7 +48,7 @@ pub type App {
   // Each session's work as it was last left, by the session's number.
   set_aside: PagedMap<Work> = PagedMap.new(),
 }
-  claim is_best_possible(@puzzle, @best_possible)
+  claim @puzzle == generator.deal(@number) and is_best_possible(@puzzle, @best_possible)
 
   // The best so far is a real win, and the draft in the table never beats it.
   claim if @best is some(best) {
@@ -57,9 +57,15 @@ pub type App {
   }
   claim not beats(@puzzle, @draft, @best)
 
+  // The same goes for each session that's been left.
+  claim every number: u32 {
+    if @set_aside.get(number) is some(work) { has_true_best(generator.deal(number), work) }
+  }
+
   // It only gives way to a draft that's in the table and beats it.
   claim every method except [go_to, next_session, previous_session] {
-    @puzzle == old @puzzle
+    @number == old @number
+      and @puzzle == old @puzzle
       and (@best == old @best
         or (@best?.draft == some(@draft) and beats(@puzzle, @draft, old @best)))
   }
@@ -72,18 +78,40 @@ pub type App {
         or (@draft == old @draft and (old @is_tip_counted or @tips > old @tips)))
   }
 
+  // Nothing that's done in one session changes the work in another.
+  claim every method {
+    every other: u32 {
+      other == old @number or @work_in(other) == (old self).work_in(other)
+    }
+  }
+
 pub fn App.new(number: u32) -> App {
+  claim result.number == number and result.is_just_opened()
+  claim every other: u32 { result.work_in(other) == no_work() }
+
   puzzle = generator.deal(number)
   App { number, puzzle, best_possible: search.best_possible(puzzle) }
 }
 
 // The numbers go round in a circle.
-pub fn App.next_session(edit self) { @go_to(@number +% 1) }
+pub fn App.next_session(edit self) {
+  claim @number == if old @number == 4294967295 { 0 } else { old @number + 1 }
+  claim @is_just_opened() and @has_same_work(old self)
 
-pub fn App.previous_session(edit self) { @go_to(@number -% 1) }
+  @go_to(@number +% 1)
+}
+
+pub fn App.previous_session(edit self) {
+  claim @number == if old @number == 0 { 4294967295 } else { old @number - 1 }
+  claim @is_just_opened() and @has_same_work(old self)
+
+  @go_to(@number -% 1)
+}
 
 // Sets this session's work aside, and opens another with whatever was left there.
 fn App.go_to(edit self, number: u32) {
+  claim @number == number and @is_just_opened() and @has_same_work(old self)
+
   @set_aside.put(@number, Work {
     draft: @draft,
     best: @best,
@@ -303,6 +331,48 @@ fn App.put_on_table(edit self, draft: Draft) {
 // The lowest score with which a win would beat the best so far.
 fn App.score_to_reach(self) -> Int {
   if @best is some(best) { best.score + 1 } else { 0 }
+}
+
+// The player's work in any session, whether it's the one in play, one that was left or neither.
+spec fn App.work_in(self, number: u32) -> Work {
+  if number != @number { return @set_aside.get(number) else no_work() }
+  Work {
+    draft: @draft,
+    best: @best,
+    advised: @advised,
+    tips: @tips,
+    is_tip_counted: @is_tip_counted,
+  }
+}
+
+spec fn no_work() -> Work {
+  Work {
+    draft: blank_draft,
+    best: none,
+    advised: [false; clause_count],
+    tips: 0,
+    is_tip_counted: false,
+  }
+}
+
+spec fn App.has_same_work(self, other: App) -> Bool {
+  every number: u32 { @work_in(number) == other.work_in(number) }
+}
+
+spec fn App.is_just_opened(self) -> Bool {
+  @screen is :drafting
+    and @clause == 0
+    and @bill == 0
+    and @remark is none
+    and @earlier_drafts.is_empty()
+}
+
+spec fn has_true_best(puzzle: Puzzle, work: Work) -> Bool {
+  not beats(puzzle, work.draft, work.best)
+    and if work.best is some(best) {
+      wins_with(puzzle, best.draft, 0)
+        and best.score == hold_votes(puzzle.session, best.draft).score
+    }
 }
 
 spec fn beats(puzzle: Puzzle, draft: Draft, best: Win?) -> Bool {
