@@ -36,3 +36,34 @@ These follow NOTES.md, so they aren't bugs, but each can cost a player their wor
 
 The open question in NOTES.md, whether clues and tips come back with a session, is still yours too.
 They do come back, and I found no way to win with one hidden, short of quitting and starting again.
+
+## 2027-01-09, at 86d3ff4: no bug found
+A second review of the same code, which looked where the one above didn't.
+
+### What I tried
+All but the survey of speed was done with the built game, on a terminal.
+- The whip's advice, since which clause it picks is only tested. A separate program read 45 sessions
+  off the screen and listed every winning draft of each, from 5,791 to eleven million. It agreed
+  with all 560 answers to `w`, with the `W` after each, and with the best scores on the results.
+- The results' seats, counts, factions and clauses against the drafting screen, for 480 drafts in 60
+  sessions, most with a crowded bill. They agreed, and neither screen cut anything off at 80 by 24.
+- 40 games of 200 keys, each played three ways: a key at a time, in one burst, and with the window
+  shrunk and enlarged on the way. All three always ended on the same screen.
+- Keys as other terminals send them, mouse reports and a terminal's replies, whose bytes can include
+  `q`, `S`, `c` or a digit. None was taken for that key. Also odd `TERM` and `LANG`, `NO_COLOR`,
+  pipes, and closing the terminal with SIGHUP ignored.
+- The time to open a session, for three million numbers: the first million, the last, and one from
+  the middle. All were dealt, and the slowest took 0.11 s. In the 44 slowest and two known slow ones
+  I hunted for the worst draft and best so far together. No `w` took over 0.3 s.
+
+### For the owner to decide
+The three questions above still stand. These two also follow NOTES.md, so they aren't bugs.
+1. **One slip from `W` to `S`, the key below it, can't be taken back until you quit.** In session
+   19, `W` says "7 changes to go". Press `S` and `u`, and your draft is back, but the clerk's 51 is
+   the best so far, so the whip only says "51 is the best possible." Leaving with `n` and coming
+   back with `p` doesn't clear that. The only way to start one session afresh is to quit, which
+   loses all the others. Should there be a key for it?
+2. **Holding `w` down stalls the game in the rare slow sessions.** In session 1656301, draft
+   `2 1 3 0+ 1 3+ 0++ 1+ 1+`. One `w` takes 0.22 s, and so does each repeat, though the answer is
+   the same. After holding it for 2 s, at 30 repeats a second, the next key waited 11 s. Does "every
+   key takes under a second" cover a key that's held?
