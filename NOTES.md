@@ -1,11 +1,5 @@
 # Notes
 
-## Open question
-Should coming back to a session bring back its clues and tips? The ticket for `p` names only the
-draft and the best so far, and says that the session otherwise opens as a new one does. But then
-`S`, `n` and `p` would make the clerk's draft a win "with no clues", against rule 12. So for now
-they come back too.
-
 ## Rules that must always hold
 1. A faction votes just as the preferences on my screen say, counting only the bills that have
    already passed.
