@@ -78,6 +78,18 @@ pub type App {
         or (@draft == old @draft and (old @is_tip_counted or @tips > old @tips)))
   }
 
+  // Only a move, or going to another session, touches the draft, the best so far or what's to undo.
+  // The whip goes by the first two, so nothing else changes its advice, or makes it cost a tip.
+  claim every pub method except [
+    put_in, shelve, toggle, fund_more, fund_less, ask_clerk, follow_whip, undo, restore_best,
+    next_session, previous_session,
+  ] {
+    @draft == old @draft
+      and @best == old @best
+      and @earlier_drafts == old @earlier_drafts
+      and (@is_tip_counted or not old @is_tip_counted)
+  }
+
   // Nothing that's done in one session changes the work in another.
   claim every method {
     every other: u32 {
