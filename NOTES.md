@@ -17,6 +17,8 @@
 12. "You win!" never hides a clue or a tip that I've had in that session, on any visit.
 13. Leaving a session and coming back never changes my draft or my best so far.
 14. What I do in one session never changes another's draft or best so far.
+15. Looking at the solution never changes my draft, my best so far or what the whip would advise.
+16. The solution that I'm shown, or that I copy, wins the session that I'm playing.
 
 ## Other rules that a player would notice
 - A win is all three bills passed, no two with exactly the same factions in favor, and the target
@@ -38,6 +40,11 @@
   It isn't always the best draft, and a win needn't keep every promise.
 - A clue follows that one solution, so it may spoil a draft that was heading for another. Clues cost
   no points, but the results count them, even if they're undone.
+- `S` leaves my undo, tips and cursor alone too, and advice that was free still is. It changes the
+  screen, so the whip's words go. Space and Esc close the solution as Enter does. Other keys that
+  its bottom line doesn't name do nothing there.
+- Copying the solution leaves the cursor alone. If it's in the table already, that's no move, and
+  there's nothing more to undo.
 - "The clerk saves the day" only if I've seen all nine clues and the draft is exactly the clerk's,
   in every bill and funding. Any other win says "You win!", with the number of clues, which may be
   9, and of tips. It leaves out a count of 0, and says "with no clues" if both are.
@@ -60,7 +67,7 @@
   is better is free. Tips cost no points, and undoing doesn't uncount them.
 - In any session, starting and every key take under a second, and moving and drafting are instant.
 - Sessions are numbered from 0 to 4294967295, in a circle. `n` goes to the next and `p` to the one
-  before, played or not, and only from the results. Neither they nor `q` ask first.
+  before, played or not, and only from the results or the solution. Neither they nor `q` ask first.
 - Until I quit, every session that I leave keeps its draft, with the funding on the shelf, its best
   so far, its clues and its tips. That's no change of the draft, so advice that was free still is.
 - `n` and `p` open the drafting screen, with the cursor on the top clause in Bill I, no words from

@@ -9,7 +9,7 @@ import ./search { is_best_possible, wins_with }
 
 part proofs/app
 
-pub type Screen = help | drafting | results
+pub type Screen = help | drafting | results | solution
 
 pub data Win { draft: Draft, score: Size }
 
@@ -70,6 +70,11 @@ pub type App {
         or (@best?.draft == some(@draft) and beats(@puzzle, @draft, old @best)))
   }
 
+  // The solution is never on the screen without counting as a clue for every clause.
+  claim if @screen is :solution {
+    every id in 0..clause_count { @advised[id] }
+  }
+
   // No clue or tip is ever forgotten, and a tip is free only if one was counted on this very draft.
   claim every method except [go_to, next_session, previous_session] {
     @tips >= old @tips
@@ -81,8 +86,18 @@ pub type App {
   // Only a move, or going to another session, touches the draft, the best so far or what's to undo.
   // The whip goes by the first two, so nothing else changes its advice, or makes it cost a tip.
   claim every pub method except [
-    put_in, shelve, toggle, fund_more, fund_less, ask_clerk, follow_whip, undo, restore_best,
-    next_session, previous_session,
+    put_in,
+    shelve,
+    toggle,
+    fund_more,
+    fund_less,
+    ask_clerk,
+    follow_whip,
+    undo,
+    restore_best,
+    copy_solution,
+    next_session,
+    previous_session,
   ] {
     @draft == old @draft
       and @best == old @best
@@ -142,10 +157,28 @@ fn App.go_to(edit self, number: u32) {
   }
 }
 
-pub fn App.outcome(self) -> Outcome { hold_votes(@puzzle.session, @draft) }
+// The draft that the screen is about.
+pub fn App.shown_draft(self) -> Draft {
+  if @screen is :solution { @puzzle.solution } else { @draft }
+}
+
+pub fn App.outcome(self) -> Outcome {
+  // The solution that's shown wins the very session that's being played. Any other screen is about
+  // the player's own draft.
+  claim if @screen is :solution {
+    is_win(result, @puzzle.target)
+  } else {
+    result == hold_votes(@puzzle.session, @draft)
+  }
+
+  hold_votes(@puzzle.session, @shown_draft())
+}
 
 pub fn App.open(edit self, screen: Screen) {
+  claim @screen == screen and @tips == old @tips and @clause == old @clause and @bill == old @bill
+
   if screen != @screen { @remark = none }
+  if screen is :solution { @advised = [true; clause_count] }
   @screen = screen
 }
 
@@ -197,13 +230,15 @@ pub fn App.ask_clerk(edit self) {
   @place(advice)
 }
 
-pub fn App.show_solution(edit self) {
-  // The player is shown a win in the very session that they were playing.
+pub fn App.copy_solution(edit self) {
+  require @screen is :solution
+
+  // The player is given a win in the very session that they were playing.
   claim @puzzle == old @puzzle and is_win(hold_votes(@puzzle.session, @draft), @puzzle.target)
   claim @advice_count() == clause_count
 
-  @advised = [true; clause_count]
   @redraft(@puzzle.solution)
+  @open(:drafting)
 }
 
 pub fn App.advice_count(self) -> Size {

@@ -21,10 +21,11 @@ table Move    | key: Str       | other_key: Str {
   nudge       | "w"            | "w"
   follow      | "W"            | "W"
   clue        | "c"            | "c"
-  solve       | "S"            | "S"
+  solve       | "Sc"           | "\rSc"
   // These open another screen, press keys that do nothing there, and come back.
   read_help   | "?1cSubwWnp\r" | "?+j?"
   call_vote   | "\r1cubwW\r"   | "\r+j "
+  look        | "S1SubwW?\r"   | "\rS+j "
 }
 
 // A plain model of the game in progress. The last of `drafts` is the one on the table.
@@ -77,7 +78,7 @@ fn Model.make(edit self, move: Move, puzzle: Puzzle) {
   @is_whip_speaking = match move {
     :nudge => true
     :follow => goal?.changes != some(1)
-    :read_help | :call_vote => false
+    :solve | :read_help | :call_vote | :look => false
     else => @is_whip_speaking and @draft() == draft and (@clause, @bill) == cursor
   }
 }
@@ -111,11 +112,12 @@ fn Model.redraft(edit self, move: Move, puzzle: Puzzle, goal: Draft?) {
       row = puzzle.solution[@clause]
       _ = @clues.add(@clause)
     }
-    :solve => {
-      draft = puzzle.solution
-      for id in 0..9 { _ = @clues.add(id) }
-    }
-    :undo | :nudge | :read_help | :call_vote => {}
+    :solve => draft = puzzle.solution
+    :undo | :nudge | :read_help | :call_vote | :look => {}
+  }
+
+  if move is :solve | :look {
+    for id in 0..9 { _ = @clues.add(id) }
   }
 
   if move is :first_bill | :second_bill | :third_bill | :clue {
@@ -190,7 +192,7 @@ test "b does nothing before any win" {
 
 test "b brings back the first draft to reach the best score, as one move" {
   var game = Game(2, blank_draft)
-  _ = game.press("Sj-jjj+")
+  _ = game.press("Scj-jjj+")
   mine = written("3 2+ 2 2 1++ 1+ 3+ 1 1++")
   expect game.app.draft == mine and game.app.outcome().score == 42
   expect game.press("b\r").text(2)
@@ -201,13 +203,13 @@ test "b brings back the first draft to reach the best score, as one move" {
 
 test "a better win becomes the best, though it's undone and never voted on" {
   var game = Game(2, blank_draft)
-  _ = game.press("Sj-jjj+jj2+uuuuub")
+  _ = game.press("Scj-jjj+jj2+uuuuub")
   expect game.app.draft == written("3 2+ 2 2 1++ 1+ 2++ 1 1++")
 }
 
 test "an unplayed session opens just as a new game does, but for the work that's set aside" {
   (key, number) = each(("n", u32(8)), ("p", u32(6)))
   var game = Game(7, blank_draft)
-  _ = game.press(each("1c", "Sjlw") + "\r" + key)
+  _ = game.press(each("1c", "Scjlw") + "\r" + key)
   expect App { ..game.app, set_aside: PagedMap.new() } == App.new(number)
 }

@@ -39,6 +39,7 @@ fn game_on(screen: Screen, bill: BillId = 0) -> Game {
     :help => "?"
     :drafting => ""
     :results => "\r"
+    :solution => "S"
   })
 
   game
@@ -67,7 +68,8 @@ fn do_as_said(edit app: App, action: Str, nth: Int) {
     "whip" | "tip: the whip names a clause" => app.ask_whip()
     "tip: the whip changes it" => app.follow_whip()
     "clue: the clerk places it" => app.ask_clerk()
-    "show a solution" | "show the clerk's solution" => app.show_solution()
+    "show a solution" | "show the clerk's solution" => app.open(:solution)
+    "copy to my table" => app.copy_solution()
     "vote" | "call the vote" => app.open(:results)
     "help" | "these rules" => app.open(:help)
     "draft the bills" | "keep drafting" => app.open(:drafting)
@@ -97,7 +99,8 @@ fn check_hint(screen: Screen, hint: Hint) {
 }
 
 test "each key on a screen's bottom line does there what the line says" {
-  (screen, count) = each((Screen.help, 2), (Screen.drafting, 8), (Screen.results, 5))
+  (screen, count) =
+    each((Screen.help, 2), (Screen.drafting, 8), (Screen.results, 5), (Screen.solution, 5))
   var game = game_on(screen)
   named = bottom_line(game.press(""))
   expect game.app.screen == screen and named.size == count
@@ -127,15 +130,17 @@ test "the key that the results name for the next session deals it" {
   expect game.press(key).text(0).starts_with("BUNDLE THE BILLS #3 ")
 }
 
-test "the key that the help names for the solution leaves the clerk's draft in the table" {
+test "the key that the help names for the solution shows it, and the key named there copies it" {
   var game = game_on(:drafting)
-  _ = game.press(key_for(help_table(), "show the clerk's solution"))
+  page = game.press(key_for(help_table(), "show the clerk's solution"))
+  expect page.text(2).starts_with("The clerk saves the day")
+  _ = game.press(key_for(bottom_line(page), "copy to my table"))
   expect game.app.draft == written("3 2++ 2 2 1+ 1+ 3+ 1 1++")
 }
 
 test "the key that a winning draft's line names calls the vote" {
   var game = game_on(:drafting)
-  line = game.press("S").text(22)
+  line = game.press("Sc").text(22)
   [_, _, _, "Press", label, "to", "call", ..] = line.words().list() else panic("it says {line}")
   expect game.press(keys_named(label)[0]).text(2).starts_with("The clerk saves the day")
 }

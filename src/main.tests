@@ -22,7 +22,7 @@ test "q quits, and the terminal is put back" {
 
 test "Esc and a key straight after it are two keys" {
   run_as_written()
-  Stdin.after(1s, "\x1bS")
+  Stdin.after(1s, "\x1bSc")
   Stdin.after(2s, "q")
   expect main() == 0 and Stdout.out.contains("This draft wins!")
 }

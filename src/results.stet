@@ -1,4 +1,4 @@
-// The end of a session: the verdict, and the chamber as it voted on each bill.
+// The verdict on the player's draft or the clerk's, and the chamber as it voted on each bill.
 import extra/term_ui as ui
 import extra/tui { Color, Frame, Run, Style }
 import ./agenda { BillId, bill_count, clause_count }
@@ -60,7 +60,7 @@ fn headline(app: App, outcome: Outcome) -> Text {
   claim result.starts_with("The clerk")
     == (is_win(outcome, app.puzzle.target)
       and app.advice_count() == clause_count
-      and every id in 0..clause_count { app.draft[id] == app.puzzle.solution[id] })
+      and every id in 0..clause_count { app.shown_draft()[id] == app.puzzle.solution[id] })
 
   // Any other win is the player's.
   claim if is_win(outcome, app.puzzle.target) {
@@ -75,7 +75,7 @@ fn headline(app: App, outcome: Outcome) -> Text {
   kept = "{outcome.is_law.count(is_law => is_law)} of {clause_count} promises kept"
   if is_win(outcome, app.puzzle.target) {
     clues = app.advice_count()
-    if clues == clause_count and app.draft == app.puzzle.solution {
+    if clues == clause_count and app.shown_draft() == app.puzzle.solution {
       return "The clerk saves the day: {kept}, for {outcome.score} points."
     }
 
@@ -123,11 +123,12 @@ fn bill_report(app: App, outcome: Outcome, bill: BillId) {
     align: :center,
   )
   ui.styled_text(coalition(session.chamber, reading.ballots), align: :center)
+  draft = app.shown_draft()
   for id, clause in session.clauses {
-    if app.draft[id].bill != some(bill) { continue }
+    if draft[id].bill != some(bill) { continue }
 
-    result = fate_of(app.draft, outcome, id)
-    funding = app.draft[id].funding
+    result = fate_of(draft, outcome, id)
+    funding = draft[id].funding
     gain = if result is :law { look.signed(clause.points(funding)) } else { "{result.word}" }
     ui.label(
       "{clause.title.pad_end(11)}{look.coins(funding)}{gain.pad_start(7)}",

@@ -21,12 +21,11 @@ test help_taken {
   2, 3 => "2 clues and 3 tips"
 }
 
-test "my own win is still mine after I've looked at the solution and undone that" {
+test "my own win is still mine after I've copied the solution and undone that" {
   var game = Game(2, written("3 3+ 2 1 1++ 1 3++ 3+ 1++"))
   expect game.press("\r").text(2) == "You win! 9 of 9 promises kept, for 43 points, with no clues."
   expect game.press("S").text(2) == "The clerk saves the day: 9 of 9 promises kept, for 42 points."
-  expect game.press("\ru\r").text(2)
-    == "You win! 9 of 9 promises kept, for 43 points, with 9 clues."
+  expect game.press("cu\r").text(2) == "You win! 9 of 9 promises kept, for 43 points, with 9 clues."
 }
 
 test "the clerk's draft is my win if I find it with no clue" {
@@ -37,7 +36,7 @@ test "the clerk's draft is my win if I find it with no clue" {
 
 test "the clerk gets no credit for a draft that loses" {
   var game = Game(3, blank_draft)
-  expect game.press("Su\r").text(2).starts_with("Not yet: 0 of 9")
+  expect game.press("Scu\r").text(2).starts_with("Not yet: 0 of 9")
 }
 
 test "the headline is green for a win, and not for the score alone" {
@@ -66,7 +65,7 @@ test "a faction's members are drawn in its color, as it voted" (number: u32, dra
 test "the results give the best so far and the best possible, whether the draft wins or not" {
   var game = Game(2, blank_draft)
   expect game.press("\r").text(3) == "Best so far: none. Best possible: 43."
-  expect game.press("S").text(3) == "Best so far: 42. Best possible: 43."
+  expect game.press("Sc\r").text(3) == "Best so far: 42. Best possible: 43."
   page = game.press("\ru\r")
   expect page.text(2).starts_with("Not yet")
     and page.text(3) == "Best so far: 42. Best possible: 43."

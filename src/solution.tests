@@ -1,10 +1,56 @@
-// Looks at the clerk's solution with S.
+// Looks at the clerk's solution with S, and copies it with c.
 import ./agenda { Draft, blank_draft }
 import ./player { Game }
 import ./samples { written }
 
 // This wins session 2 with 41.
 const my_win = written("2 3+ 2 1 1++ 3 3++ 3++ 1++")
+const clerks_draft = written("3 2++ 2 2 1+ 1+ 3+ 1 1++")
+
+test "S shows the solution's results, over my own best so far" {
+  var game = Game(2, my_win)
+  page = game.press(each("S", "\rS"))
+  expect page.text(0) == "BUNDLE THE BILLS #2 Score 42/40 Majorities 3/3 Spent 28/28"
+  expect page.text(2) == "The clerk saves the day: 9 of 9 promises kept, for 42 points."
+  expect page.text(3) == "Best so far: 41. Best possible: 43."
+  expect page.text(9).words().filter(word => word.has('-')).join(" ") == "51-48 62-37 70-29"
+  expect page.runs[23].map(run => run.text).join("").trim()
+    == "Enter keep drafting  c copy to my table  n next session  p previous  q quit"
+}
+
+test "the solution is drawn as the results of that draft are" (number: u32, draft: Draft) {
+  var game = Game(number, draft), twin = Game(number, game.app.puzzle.solution)
+  (shown, voted) = (game.press("S"), twin.press("\r"))
+  expect shown.runs[0] == voted.runs[0] and shown.runs[4..23] == voted.runs[4..23]
+}
+
+test "Enter, Space, Esc, n and p do there what they do on the results" {
+  key = each("\r", " ", "\x1b", "n\rp", "p\rn")
+  var game = Game(2, my_win), twin = Game(2, my_win)
+  expect game.press("jlS" + key).runs == twin.press("jl\r" + key).runs
+}
+
+test "other keys do nothing there" {
+  var game = Game(19, blank_draft)
+  page = game.press("WS")
+  expect page.text(0).contains("Score 51/49")
+  expect page.text(3) == "Best so far: none. Best possible: 51."
+  before = game.app
+  _ = game.press(each("2", "u", "W", "S", "w", "b", "0", "+", "j", "\x1b[C", "?", "y"))
+  expect game.app == before and before.draft == written("1 0 0 0 0 0 0 0 0")
+}
+
+test "c copies the solution as one move, which counts toward the best so far" {
+  var game = Game(2, my_win)
+  _ = game.press("\rSn\rpjjl\rSc")
+  expect game.app.screen == :drafting and game.app.draft == clerks_draft
+  expect game.app.clause == 2 and game.app.bill == 1
+  expect game.press("\r").text(3) == "Best so far: 42. Best possible: 43."
+  _ = game.press("\ru")
+  expect game.app.draft == my_win
+  _ = game.press("b")
+  expect game.app.draft == clerks_draft
+}
 
 test "my win is still in the table after I've looked at the solution, left and come back" {
   var game = Game(2, my_win)

@@ -34,6 +34,7 @@ pub fn show(edit app: App) {
         drafting_keys(edit app)
       }
       :results => results_screen(edit app, outcome)
+      :solution => solution_screen(edit app, outcome)
     }
   })
 
@@ -110,7 +111,7 @@ fn drafting_keys(edit app: App) {
   if ui.is_pressed(:char('w')) { app.ask_whip() }
   if ui.is_pressed(:char('W')) { app.follow_whip() }
   if ui.is_pressed(:char('c')) { app.ask_clerk() }
-  if ui.is_pressed(:char('S')) { app.show_solution() }
+  if ui.is_pressed(:char('S')) { app.open(:solution) }
   if ui.is_pressed(:enter) { app.open(:results) }
   if ui.is_pressed(:char('?')) { app.open(:help) }
 }
@@ -124,10 +125,27 @@ fn results_screen(edit app: App, outcome: Outcome) {
     ("S", "show a solution"),
     ("q", "quit"),
   ])
+  leaving_keys(edit app)
+  if ui.is_pressed(:char('S')) { app.open(:solution) }
+}
+
+fn solution_screen(edit app: App, outcome: Outcome) {
+  results.show(app, outcome)
+  key_line([
+    ("Enter", "keep drafting"),
+    ("c", "copy to my table"),
+    ("n", "next session"),
+    ("p", "previous"),
+    ("q", "quit"),
+  ])
+  leaving_keys(edit app)
+  if ui.is_pressed(:char('c')) { app.copy_solution() }
+}
+
+fn leaving_keys(edit app: App) {
   if is_dismissed() { app.open(:drafting) }
   if ui.is_pressed(:char('n')) { app.next_session() }
   if ui.is_pressed(:char('p')) { app.previous_session() }
-  if ui.is_pressed(:char('S')) { app.show_solution() }
 }
 
 fn is_dismissed() -> Bool { is_either(:enter, ' ') or ui.is_pressed(:escape) }

@@ -44,7 +44,8 @@ test "a small window says what it needs, and takes no moves" {
 }
 
 test "q quits from every screen, and from a small window" {
-  (keys, size) = each(("", (80, 24)), ("?", (80, 24)), ("\r", (80, 24)), ("", (40, 10)))
+  (keys, size) =
+    each(("", (80, 24)), ("?", (80, 24)), ("\r", (80, 24)), ("S", (80, 24)), ("", (40, 10)))
   var app = App.new(7), session = ui.Session.new(size)
   session.send_keys(keys)
   _ = render(edit session, edit app)
@@ -61,13 +62,13 @@ test "a screen of any size can be drawn" (columns: u8, rows: u8) {
 
 test "a larger window cuts nothing off" (number: u32, wider: u8, taller: u8) {
   size = (min_columns + wider / 2, min_rows + taller / 8)
-  screen = play("S" + each("", "\r", "?"), size: size, number: number).1
+  screen = play("S" + each("", "c", "c\r", "c?"), size: size, number: number).1
   expect screen.contains("q quit") and not screen.contains("…")
 }
 
 test "a wider window spells out the reasons that were initials" {
-  expect play("Sll", number: 11).1.contains("A+1 D+2 E-4 F+2 I+2")
-  expect play("Sll", size: (100, 24), number: 11).1
+  expect play("Scll", number: 11).1.contains("A+1 D+2 E-4 F+2 I+2")
+  expect play("Scll", size: (100, 24), number: 11).1
     .contains("Airships +1, Dikes +2, Elm Groves -4, Fountains +2, Inns +2")
 }
 
@@ -88,13 +89,13 @@ test "a line explains the fate of the clause under the cursor" {
 
 test "undo takes back one change at a time, and skips keys that changed nothing" {
   expect app_after("1+++1u").draft == app_after("1+").draft
-  expect app_after("1j2Su").draft == app_after("1j2").draft
+  expect app_after("1j2Scu").draft == app_after("1j2").draft
   expect app_after("1uuu").draft == app_after("").draft
 }
 
 test "the clerk's advice is counted once for each clause, even if it's undone" {
   expect app_after("ccjcuu").advice_count() == 2
-  expect app_after("cj".repeat(9)).draft == app_after("S").draft
+  expect app_after("cj".repeat(9)).draft == app_after("Sc").draft
 }
 
 test "any session can be won with the ordinary keys" (number: u32) {
@@ -111,19 +112,19 @@ test "any session can be won with the ordinary keys" (number: u32) {
 
 test "the results say who won, or what's missing" {
   expect shows("\r", "Not yet: 0 of 9 promises kept, but all three bills must pass.")
-  expect shows("S", "This draft wins!")
+  expect shows("Sc", "This draft wins!")
   expect shows("\rS", "The clerk saves the day: 9 of 9 promises kept, for 44 points.")
 }
 
 test "only a draft that could be beaten is told to try for a higher score" {
-  expect play("S", number: 2).1
+  expect play("Sc", number: 2).1
     .contains("This draft wins! Press Enter to call the vote, or try for a higher score.")
-  expect play("S", number: 19).1
+  expect play("Sc", number: 19).1
     .contains("This draft wins, and no draft scores more! Press Enter to call the vote.")
 }
 
 test "the results draw every member once for each bill" (number: u32) {
-  (app, screen) = play("S\r", number: number)
+  (app, screen) = play(each("S", "Sc\r"), number: number)
   expect screen.count("●") == app.outcome().readings.sum(reading => reading.division.ayes)
   expect screen.count("●") + screen.count("·") == 3 * 99
 }

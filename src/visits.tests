@@ -95,8 +95,9 @@ test "a session is still there after three hundred others" {
 
 test "leaving and coming back hides no clue or tip" {
   (keys, headline) = each(
-    ("S", "The clerk saves the day: 9 of 9 promises kept, for 42 points."),
-    ("Su", "You win! 8 of 9 promises kept, for 41 points, with 9 clues."),
+    ("Sc", "The clerk saves the day: 9 of 9 promises kept, for 42 points."),
+    ("S\r", "You win! 8 of 9 promises kept, for 41 points, with 9 clues."),
+    ("Scu", "You win! 8 of 9 promises kept, for 41 points, with 9 clues."),
     ("cuw", "You win! 8 of 9 promises kept, for 41 points, with 1 clue and 1 tip."),
   )
   var game = Game(2, my_win)
@@ -105,7 +106,7 @@ test "leaving and coming back hides no clue or tip" {
 
 test "clues and tips stay in their own session" {
   var game = Game(2, my_win)
-  expect game.press("\rnwSW\rp\r").text(2)
+  expect game.press("\rnwScW\rp\r").text(2)
     == "You win! 8 of 9 promises kept, for 41 points, with no clues."
 }
 

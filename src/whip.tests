@@ -18,7 +18,7 @@ test "the whip's words stay until the draft, the cursor or the screen changes" {
   // The cursor is on the Bathhouses, which are lavish in Bill II, and in the first column.
   (keys, do_they_stay) = each(
     ("", true),
-    ("h+Sbwx", true),
+    ("h+bwx", true),
     ("j", false),
     ("jk", false),
     ("l", false),
@@ -29,9 +29,11 @@ test "the whip's words stay until the draft, the cursor or the screen changes" {
     ("u", false),
     ("??", false),
     ("\r\r", false),
+    ("S\r", false),
+    ("Sc", false),
   )
   var game = Game(2, blank_draft)
-  said = game.press("Sw").text(22)
+  said = game.press("Scw").text(22)
   expect said == "Whip: 3 changes would win with 43. Look at the Bathhouses, or press W."
   line = game.press(keys).text(22)
   expect if do_they_stay { line == said } else { not line.starts_with("Whip") }
@@ -39,18 +41,18 @@ test "the whip's words stay until the draft, the cursor or the screen changes" {
 
 test "a win's line comes back once the whip's words have gone" {
   var game = Game(2, blank_draft)
-  expect game.press("Swj").text(22) == win_line
+  expect game.press("Scwj").text(22) == win_line
 }
 
 test "if nothing is better, the whip only says so" {
   var game = Game(19, blank_draft)
-  expect game.press("Sujl" + each("w", "W")).text(22) == "Whip: 51 is the best possible."
+  expect game.press("Scujl" + each("w", "W")).text(22) == "Whip: 51 is the best possible."
   expect game.app.draft == blank_draft and game.app.clause == 1 and game.app.bill == 1
 }
 
 test "W makes one change, and the cursor goes to the clause and its bill" {
   var game = Game(2, blank_draft)
-  page = game.press("SW")
+  page = game.press("ScW")
   expect page.text(22) == "Whip: Bathhouses to Bill II, fair. 2 changes to go."
   expect page.text(3).starts_with("> Bathhouses I · [$$ ] ·")
   expect game.app.draft == written("3 2+ 2 2 1+ 1+ 3+ 1 1++")
@@ -126,14 +128,14 @@ test "a nudge and the change that follows it are one tip, and being told of noth
 
 test "a win counts both clues and tips" {
   var game = Game(2, blank_draft)
-  expect game.press("SwWjWW\r").text(2)
+  expect game.press("ScwWjWW\r").text(2)
     == "You win! 9 of 9 promises kept, for 43 points, with 9 clues and 3 tips."
 }
 
 test "the whip's draft is the player's win, and b can give it back to the clerk" {
   var game = Game(2, blank_draft)
   mine = written("3 2+ 2 2 1++ 1+ 3+ 1 1++")
-  expect game.press("SWW\r").text(2)
+  expect game.press("ScWW\r").text(2)
     == "You win! 9 of 9 promises kept, for 42 points, with 9 clues and 2 tips."
   expect game.app.draft == mine
   expect game.press("\rb\r").text(2)

@@ -32,7 +32,7 @@ fn main() {
   wait_for(terminal, edit screen, "To win")
   terminal.add("\r1++".bytes)
   wait_for(terminal, edit screen, "[$$$]")
-  terminal.add("S\r".bytes)
+  terminal.add("Sc\r".bytes)
   wait_for(terminal, edit screen, "9 of 9 promises kept")
   terminal.add("q".bytes)
 

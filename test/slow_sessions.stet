@@ -61,7 +61,7 @@ fn ask_the_whip(terminal: net.Conn, edit screen: tui.Pane, number: Int) {
 
 // Leaves a win in session 2, and finds it there after going a long way on and back.
 fn walk(terminal: net.Conn, edit screen: tui.Pane) {
-  expect_quickly(terminal, edit screen, "\rS", "This draft wins!")
+  expect_quickly(terminal, edit screen, "\rSc", "This draft wins!")
   for number in 2..2 + walk_length {
     expect_quickly(terminal, edit screen, "\rn", "#{number + 1} ")
   }
