@@ -34,6 +34,12 @@ test "the clerk's draft is my win if I find it with no clue" {
   expect game.press("\r").text(2) == "You win! 9 of 9 promises kept, for 42 points, with no clues."
 }
 
+test "and it's still my win after I've looked at the solution" {
+  var game = Game(2, written("3 2++ 2 2 1+ 1+ 3+ 1 1++"))
+  expect game.press("\rS\r\r").text(2)
+    == "You win! 9 of 9 promises kept, for 42 points, with 9 clues."
+}
+
 test "the clerk gets no credit for a draft that loses" {
   var game = Game(3, blank_draft)
   expect game.press("Scu\r").text(2).starts_with("Not yet: 0 of 9")
