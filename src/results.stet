@@ -55,17 +55,14 @@ fn headline(app: App, outcome: Outcome) -> Text {
   // The player is told of a win just when there is one.
   claim result.starts_with("Not yet") == not is_win(outcome, app.puzzle.target)
 
-  // The clerk is credited only with the clerk's own draft, and only once the player has seen it
-  // all.
-  claim result.starts_with("The clerk")
-    == (is_win(outcome, app.puzzle.target)
-      and app.advice_count() == clause_count
-      and every id in 0..clause_count { app.shown_draft()[id] == app.puzzle.solution[id] })
+  // Any win in the player's own table is the player's, however it got there.
+  claim result.starts_with("You win!")
+    == (is_win(outcome, app.puzzle.target) and app.screen is not :solution)
 
-  // Any other win is the player's.
-  claim if is_win(outcome, app.puzzle.target) {
-    result.starts_with("The clerk") or result.starts_with("You win!")
-  }
+  // The clerk is credited only on the solution's screen, and only with the clerk's own draft.
+  claim result.starts_with("The clerk")
+    == (is_win(outcome, app.puzzle.target) and app.screen is :solution)
+  claim if result.starts_with("The clerk") { app.shown_draft() == app.puzzle.solution }
 
   // It owns up to every clue and every tip.
   claim if result.starts_with("You win!") {
