@@ -9,7 +9,7 @@
 5. I score for each promise that takes effect, once, and for nothing else.
 6. Each session's number always deals the same session, and the clerk's solution wins it.
 7. Every bill that passes enacts at least one promise.
-8. The clerk is credited only with the clerk's own draft.
+8. The clerk is credited only with the clerk's own draft, and only on the solution's screen.
 9. Each key that a screen names does there what the screen says.
 10. Pressing `W` again and again beats my best so far in just the number of changes that the whip
     first named, and no fewer would do.
@@ -45,9 +45,8 @@
   its bottom line doesn't name do nothing there.
 - Copying the solution leaves the cursor alone. If it's in the table already, that's no move, and
   there's nothing more to undo.
-- "The clerk saves the day" only if I've seen all nine clues and the draft is exactly the clerk's,
-  in every bill and funding. Any other win says "You win!", with the number of clues, which may be
-  9, and of tips. It leaves out a count of 0, and says "with no clues" if both are.
+- Any win in my own table says "You win!", even with exactly the clerk's draft. It gives the number
+  of clues and of tips, leaves out a count of 0, and says "with no clues" if both are.
 - The best so far is the highest score of any winning draft that has stood in the table this
   session, whoever made it, voted on or not. Undoing doesn't lower it. `b` brings back the first
   draft that reached it, as one move, and leaves the cursor alone. Before any win it does nothing.

@@ -195,8 +195,8 @@ test "b brings back the first draft to reach the best score, as one move" {
   _ = game.press("Scj-jjj+")
   mine = written("3 2+ 2 2 1++ 1+ 3+ 1 1++")
   expect game.app.draft == mine and game.app.outcome().score == 42
-  expect game.press("b\r").text(2)
-    == "The clerk saves the day: 9 of 9 promises kept, for 42 points."
+  expect game.press("b\r").text(2) == "You win! 9 of 9 promises kept, for 42 points, with 9 clues."
+  expect game.app.draft == game.app.puzzle.solution
   _ = game.press("\ru")
   expect game.app.draft == mine
 }

@@ -142,7 +142,7 @@ test "the key that a winning draft's line names calls the vote" {
   var game = game_on(:drafting)
   line = game.press("Sc").text(22)
   [_, _, _, "Press", label, "to", "call", ..] = line.words().list() else panic("it says {line}")
-  expect game.press(keys_named(label)[0]).text(2).starts_with("The clerk saves the day")
+  expect game.press(keys_named(label)[0]).text(2).starts_with("You win!")
 }
 
 test "the key that the whip's nudge names makes the whip's change" {

@@ -71,12 +71,11 @@ fn headline(app: App, outcome: Outcome) -> Text {
 
   kept = "{outcome.is_law.count(is_law => is_law)} of {clause_count} promises kept"
   if is_win(outcome, app.puzzle.target) {
-    clues = app.advice_count()
-    if clues == clause_count and app.shown_draft() == app.puzzle.solution {
+    if app.screen is :solution {
       return "The clerk saves the day: {kept}, for {outcome.score} points."
     }
 
-    "You win! {kept}, for {outcome.score} points, with {help_taken(clues, app.tips)}."
+    "You win! {kept}, for {outcome.score} points, with {help_taken(app.advice_count(), app.tips)}."
   } else if outcome.readings.any(reading => not reading.passed()) {
     "Not yet: {kept}, but all three bills must pass."
   } else if majority_count(outcome) < bill_count {

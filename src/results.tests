@@ -3,11 +3,11 @@ import ./generator
 import ./player { Game }
 import ./samples { written }
 
-test "a win counts the clues taken, even if undone, and all nine make the clerk's draft the clerk's win" {
+test "a win counts the clues taken, even if undone, and is mine even with all nine" {
   (clues, said) = each(
     (1, "You win! 9 of 9 promises kept, for 48 points, with 1 clue."),
     (8, "You win! 9 of 9 promises kept, for 48 points, with 8 clues."),
-    (9, "The clerk saves the day: 9 of 9 promises kept, for 48 points."),
+    (9, "You win! 9 of 9 promises kept, for 48 points, with 9 clues."),
   )
   var game = Game(3, generator.deal(3).solution)
   expect game.press("0cuuj".repeat(clues) + "\r").text(2) == said
@@ -38,6 +38,11 @@ test "and it's still my win after I've looked at the solution" {
   var game = Game(2, written("3 2++ 2 2 1+ 1+ 3+ 1 1++"))
   expect game.press("\rS\r\r").text(2)
     == "You win! 9 of 9 promises kept, for 42 points, with 9 clues."
+}
+
+test "a copy of the solution is my win too" {
+  var game = Game(2, written("2 3+ 2 1 1++ 3 3++ 3++ 1++"))
+  expect game.press("Sc\r").text(2) == "You win! 9 of 9 promises kept, for 42 points, with 9 clues."
 }
 
 test "the clerk gets no credit for a draft that loses" {

@@ -95,7 +95,7 @@ test "a session is still there after three hundred others" {
 
 test "leaving and coming back hides no clue or tip" {
   (keys, headline) = each(
-    ("Sc", "The clerk saves the day: 9 of 9 promises kept, for 42 points."),
+    ("Sc", "You win! 9 of 9 promises kept, for 42 points, with 9 clues."),
     ("S\r", "You win! 8 of 9 promises kept, for 41 points, with 9 clues."),
     ("Scu", "You win! 8 of 9 promises kept, for 41 points, with 9 clues."),
     ("cuw", "You win! 8 of 9 promises kept, for 41 points, with 1 clue and 1 tip."),

@@ -132,14 +132,15 @@ test "a win counts both clues and tips" {
     == "You win! 9 of 9 promises kept, for 43 points, with 9 clues and 3 tips."
 }
 
-test "the whip's draft is the player's win, and b can give it back to the clerk" {
+test "the whip's draft is the player's win, and so is the clerk's when b brings it back" {
   var game = Game(2, blank_draft)
   mine = written("3 2+ 2 2 1++ 1+ 3+ 1 1++")
   expect game.press("ScWW\r").text(2)
     == "You win! 9 of 9 promises kept, for 42 points, with 9 clues and 2 tips."
   expect game.app.draft == mine
   expect game.press("\rb\r").text(2)
-    == "The clerk saves the day: 9 of 9 promises kept, for 42 points."
+    == "You win! 9 of 9 promises kept, for 42 points, with 9 clues and 2 tips."
+  expect game.app.draft == game.app.puzzle.solution
   _ = game.press("\ru")
   expect game.app.draft == mine
 }

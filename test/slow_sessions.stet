@@ -70,7 +70,12 @@ fn walk(terminal: net.Conn, edit screen: tui.Pane) {
     expect_quickly(terminal, edit screen, "\rp", "#{number} ")
   }
 
-  expect_quickly(terminal, edit screen, "\r", "The clerk saves the day")
+  expect_quickly(
+    terminal,
+    edit screen,
+    "\r",
+    "You win! 9 of 9 promises kept, for 42 points, with 9 clues.",
+  )
   expect_quickly(terminal, edit screen, "", "Best so far: 42.")
 }
 
