@@ -1,5 +1,11 @@
 # Notes
 
+## Open question
+While `q` asks, should the line above the question stop naming keys? The ticket changes only the
+bottom line, and has other keys do nothing. So "Press Enter to call the vote" or "or press W" can
+stand above it, and be true only once I've stayed. For now they stay, and rule 9 is read as it is
+for the help's table: the bottom line has the keys that work now.
+
 ## Rules that must always hold
 1. A faction votes just as the preferences on my screen say, counting only the bills that have
    already passed.
@@ -19,6 +25,7 @@
 14. What I do in one session never changes another's draft or best so far.
 15. Looking at the solution never changes my draft, my best so far or what the whip would advise.
 16. The solution that I'm shown, or that I copy, wins the session that I'm playing.
+17. Being asked whether to quit, and staying, changes nothing in any session.
 
 ## Other rules that a player would notice
 - A win is all three bills passed, no two with exactly the same factions in favor, and the target
@@ -66,11 +73,14 @@
   is better is free. Tips cost no points, and undoing doesn't uncount them.
 - In any session, starting and every key take under a second, and moving and drafting are instant.
 - Sessions are numbered from 0 to 4294967295, in a circle. `n` goes to the next and `p` to the one
-  before, played or not, and only from the results or the solution. Neither they nor `q` ask first.
+  before, played or not, and only from the results or the solution. They don't ask first.
 - Until I quit, every session that I leave keeps its draft, with the funding on the shelf, its best
   so far, its clues and its tips. That's no change of the draft, so advice that was free still is.
 - `n` and `p` open the drafting screen, with the cursor on the top clause in Bill I, no words from
   the whip and nothing to undo. An unplayed session has a blank table and no best so far.
 - The help's table lists the keys for drafting, and they work once the help is closed. Its bottom
   line has the keys for the help itself.
-- In a window that's too small, the game says so and takes no moves.
+- `q` asks after any move that `u` could undo, even funding a shelved clause. Looks, tips and keys
+  that change no draft don't make it ask. The question leaves the whip's words where they are.
+- In a window that's too small, the game says so and takes no moves. If `q` was asking, `y` and `n`
+  do nothing there, another `q` quits, and the question is back once the window is large enough.

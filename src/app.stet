@@ -47,6 +47,10 @@ pub type App {
   is_tip_counted: Bool = false,
   // Each session's work as it was last left, by the session's number.
   set_aside: PagedMap<Work> = PagedMap.new(),
+  // Whether any session's draft has changed since the game began, even if that was undone.
+  pub readonly has_drafted: Bool = false,
+  // The question stands over the screen, which is as it was if the player stays.
+  pub readonly is_asking_to_quit: Bool = false,
 }
   claim @puzzle == generator.deal(@number) and is_best_possible(@puzzle, @best_possible)
 
@@ -112,8 +116,20 @@ pub type App {
     }
   }
 
+  // The first change of any draft is noted for good, and nothing else is taken for one.
+  claim every pub method {
+    @has_drafted == (old @has_drafted or (@number == old @number and @draft != old @draft))
+  }
+
+  // Until then, quitting can't lose a draft or a win, in any session.
+  claim if not @has_drafted {
+    @draft == blank_draft and @best is none and @earlier_drafts.is_empty() and every number: u32 {
+      if @set_aside.get(number) is some(work) { work.draft == blank_draft and work.best is none }
+    }
+  }
+
 pub fn App.new(number: u32) -> App {
-  claim result.number == number and result.is_just_opened()
+  claim result.number == number and result.is_just_opened() and not result.has_drafted
   claim every other: u32 { result.work_in(other) == no_work() }
 
   puzzle = generator.deal(number)
@@ -147,7 +163,7 @@ fn App.go_to(edit self, number: u32) {
     is_tip_counted: @is_tip_counted,
   })
 
-  self = App { ..App.new(number), set_aside: @set_aside }
+  self = App { ..App.new(number), set_aside: @set_aside, has_drafted: @has_drafted }
   if @set_aside.get(number) is some(work) {
     @draft = work.draft
     @best = work.best
@@ -180,6 +196,19 @@ pub fn App.open(edit self, screen: Screen) {
   if screen != @screen { @remark = none }
   if screen is :solution { @advised = [true; clause_count] }
   @screen = screen
+}
+
+// Neither the question nor staying changes anything else, in any session.
+pub fn App.ask_to_quit(edit self) {
+  claim identical(self, App { ..old self, is_asking_to_quit: true })
+
+  @is_asking_to_quit = true
+}
+
+pub fn App.keep_playing(edit self) {
+  claim identical(self, App { ..old self, is_asking_to_quit: false })
+
+  @is_asking_to_quit = false
 }
 
 fn App.point_at(edit self, clause: ClauseId, bill: BillId) {
@@ -371,6 +400,7 @@ fn App.put_on_table(edit self, draft: Draft) {
   }
 
   @draft = draft
+  @has_drafted = true
   @remark = none
   @is_tip_counted = false
 }

@@ -207,9 +207,9 @@ test "a better win becomes the best, though it's undone and never voted on" {
   expect game.app.draft == written("3 2+ 2 2 1++ 1+ 2++ 1 1++")
 }
 
-test "an unplayed session opens just as a new game does, but for the work that's set aside" {
+test "an unplayed session opens just as a new game does, but for the work that quitting would lose" {
   (key, number) = each(("n", u32(8)), ("p", u32(6)))
   var game = Game(7, blank_draft)
   _ = game.press(each("1c", "Scjlw") + "\r" + key)
-  expect App { ..game.app, set_aside: PagedMap.new() } == App.new(number)
+  expect App { ..game.app, set_aside: PagedMap.new(), has_drafted: false } == App.new(number)
 }

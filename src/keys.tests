@@ -75,25 +75,30 @@ fn do_as_said(edit app: App, action: Str, nth: Int) {
     "draft the bills" | "keep drafting" => app.open(:drafting)
     "next session" => app.next_session()
     "previous" => app.previous_session()
-    "quit" => {}
+    "quit" => if not app.is_asking_to_quit { app.ask_to_quit() }
+    "keep playing" => app.keep_playing()
     else => panic("no meaning is known for {action}")
   }
 }
 
-fn check_hint(screen: Screen, hint: Hint) {
+// The hint is for the screen after the keys in `lead_in`.
+fn check_hint(screen: Screen, hint: Hint, lead_in: Str = "") {
   // Other keys may follow the words, as in "move (or h j k l)".
   (action, others) = hint.action.cut_text(" (or ")
   if others is some(label) {
-    check_hint(screen, Hint { label: label.trim_suffix(")"), action })
+    check_hint(screen, Hint { label: label.trim_suffix(")"), action }, lead_in)
   }
 
   // Space and 0 do the same to a clause that's under the cursor, and Space and 2 to one that isn't.
   for bill in 0..2 {
     for nth, key in keys_named(hint.label) {
-      var game = game_on(screen, bill), promised = copy game.app
+      var game = game_on(screen, bill)
+      _ = game.press(lead_in)
+      var promised = copy game.app
+      will_quit = action == "quit" and game.app.is_asking_to_quit
       do_as_said(edit promised, action, nth)
       _ = game.press(key)
-      expect game.app == promised and game.has_quit() == (action == "quit")
+      expect game.app == promised and game.has_quit() == will_quit
     }
   }
 }
@@ -105,6 +110,14 @@ test "each key on a screen's bottom line does there what the line says" {
   named = bottom_line(game.press(""))
   expect game.app.screen == screen and named.size == count
   for hint in named { check_hint(screen, hint) }
+}
+
+test "so does each key that the question about quitting names" {
+  screen = each(Screen.all)
+  var game = game_on(screen)
+  named = bottom_line(game.press("q"))
+  expect named.size == 2
+  for hint in named { check_hint(screen, hint, lead_in: "q") }
 }
 
 test "each key in the help's table does what it says, while drafting" {

@@ -23,18 +23,28 @@ test "q quits, and the terminal is put back" {
 test "Esc and a key straight after it are two keys" {
   run_as_written()
   Stdin.after(1s, "\x1bSc")
-  Stdin.after(2s, "q")
+  Stdin.after(2s, "qy")
   expect main() == 0 and Stdout.out.contains("This draft wins!")
 }
 
-test "Ctrl-C isn't a success" {
+test "once a draft has changed, q asks, and y quits" {
   run_as_written()
-  Stdin.after(1s, "\x03")
+  Stdin.after(1s, "\r1q")
+  Stdin.after(2s, "y")
+  expect main() == 0 and Terminal.mode is :normal
+  expect Stdout.out.contains("Quit and lose every draft?")
+}
+
+test "Ctrl-C isn't a success, and never asks" {
+  run_as_written()
+  Stdin.after(1s, each("", "\r1u", "\r1uq"))
+  Stdin.after(2s, "\x03")
   expect main() == 130
 }
 
 test "the terminal is put back after SIGTERM" {
   run_as_written()  // If the signal were lost, the program would rightly keep running.
+  Stdin.after(500ms, each("", "\r1", "\r1q"))
   Signals.after(1s, :term)
   _ = main()
   expect Terminal.mode is :normal and Signals.exit_signal == :term

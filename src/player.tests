@@ -30,6 +30,8 @@ pub fn Game.press(edit self, keys: Str) -> Page {
   }
 }
 
+pub fn Game.resize(edit self, size: (Int, Int)) { @session.resize(size) }
+
 pub fn Game.has_quit(self) -> Bool { @session.has_quit() }
 
 pub type Page { lines: List<List<Char>>, pub runs: List<List<Run>> }

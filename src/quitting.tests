@@ -23,10 +23,13 @@ table Step | keys: Str {
   previous | "Sp"
 }
 
+fn all_keys() -> List<Text> {
+  List.filled_by(95, at => "{Char(u8(32 + at))}") + ["\r", "\t", "\x1b", "\x7f", "\x1b[B"]
+}
+
 // Returns the keys that would end the game, if they were the next to be pressed.
 fn keys_that_quit(game: Game) -> List<Text> {
-  printable = List.filled_by(95, at => "{Char(u8(32 + at))}")
-  (printable + ["\r", "\t", "\x1b", "\x7f"]).filter(key => {
+  all_keys().filter(key => {
     var trial = copy game
     _ = trial.press(key)
     trial.has_quit()
@@ -51,4 +54,60 @@ test "a slip on q doesn't lose the draft in a session that I've left" {
   expect not game.has_quit()
   _ = game.press("n\rp")
   expect game.app.number == 2 and game.app.draft == written("1 0 0 0 0 0 0 0 0")
+}
+
+test "q asks on the bottom line of any screen, and n or Esc brings that screen back as it was" {
+  var game = Game(2, blank_draft)
+  before = game.press("1\rn" + each("", "?", "\r", "S", "jlw", "W", "Sc"))
+  app = game.app
+  asked = game.press("q")
+  expect asked.runs[..23] == before.runs[..23]
+  expect asked.runs[23].map(run => run.text).join("").trim()
+    == "Quit and lose every draft?  y quit  n keep playing"
+  expect game.press(each("n", "\x1b")).runs == before.runs
+  expect game.app == app and not game.has_quit()
+}
+
+test "only y ends the game then, and other keys do nothing" {
+  var game = Game(2, blank_draft)
+  _ = game.press("1" + each("", "?", "\r", "S") + "q")
+  expect keys_that_quit(game) == ["y"]
+
+  asked = game.app
+  for key in all_keys().filter(key => not ["y", "n", "\x1b"].has(key)) {
+    _ = game.press(key)
+    expect game.app == asked
+  }
+}
+
+test "q asks after any change of a draft, even one that's undone, and after nothing else" {
+  (keys, does_ask) = each(
+    ("jlwS\r", false),
+    ("0-ub\rn\rp", false),
+    ("1u", true),
+    ("+", true),
+    ("W", true),
+    ("c", true),
+    ("Sc", true),
+    ("1u\rn\rn", true),
+  )
+  var game = Game(2, blank_draft)
+  _ = game.press(keys + "q")
+  expect game.app.is_asking_to_quit == does_ask and game.has_quit() != does_ask
+}
+
+test "in a window that's too small, q quits at once, even if the question is up" {
+  var game = Game(2, blank_draft)
+  _ = game.press(each("1", "1q"))
+  game.resize(each((79, 24), (80, 23), (1, 1), (0, 0)))
+  expect keys_that_quit(game) == ["q"]
+}
+
+test "the question is still there when the window is large enough again" {
+  var game = Game(2, blank_draft)
+  asked = game.press("1q")
+  game.resize((40, 10))
+  _ = game.press("ny")
+  game.resize((80, 24))
+  expect game.press("").runs == asked.runs and not game.has_quit()
 }

@@ -20,6 +20,7 @@ const min_rows = 24
 pub fn show(edit app: App) {
   ui.with_size((columns, rows) => {
     if columns < min_columns or rows < min_rows {
+      if ui.is_pressed(:char('q')) { ui.quit() }
       return ui.text(
         "Bundle the Bills needs {min_columns} columns and {min_rows} rows. Enlarge the window, or press q to quit."
       )
@@ -28,17 +29,33 @@ pub fn show(edit app: App) {
     outcome = app.outcome()
     title_bar(app, outcome)
     match app.screen {
-      :help => help_screen(edit app)
-      :drafting => {
-        drafting_screen(app, outcome, columns)
-        drafting_keys(edit app)
-      }
-      :results => results_screen(edit app, outcome)
-      :solution => solution_screen(edit app, outcome)
+      :help => help.show(app.puzzle.target)
+      :drafting => drafting_screen(app, outcome, columns)
+      :results | :solution => results.show(app, outcome)
     }
-  })
 
-  if ui.is_pressed(:char('q')) { ui.quit() }
+    if app.is_asking_to_quit { quit_question(edit app) } else { screen_keys(edit app) }
+  })
+}
+
+// Draws the bottom line, and takes the screen's keys.
+fn screen_keys(edit app: App) {
+  match app.screen {
+    :help => help_keys(edit app)
+    :drafting => drafting_keys(edit app)
+    :results => results_keys(edit app)
+    :solution => solution_keys(edit app)
+  }
+
+  if ui.is_pressed(:char('q')) {
+    if app.has_drafted { app.ask_to_quit() } else { ui.quit() }
+  }
+}
+
+fn quit_question(edit app: App) {
+  key_line([("y", "quit"), ("n", "keep playing")], question: "Quit and lose every draft?")
+  if ui.is_pressed(:char('y')) { ui.quit() }
+  if is_either(:escape, 'n') { app.keep_playing() }
 }
 
 fn title_bar(app: App, outcome: Outcome) {
@@ -50,8 +67,7 @@ fn title_bar(app: App, outcome: Outcome) {
   })
 }
 
-fn help_screen(edit app: App) {
-  help.show(app.puzzle.target)
+fn help_keys(edit app: App) {
   key_line([("Enter", "draft the bills"), ("q", "quit")])
   if is_dismissed() or ui.is_pressed(:char('?')) { app.open(:drafting) }
 }
@@ -62,17 +78,6 @@ fn drafting_screen(app: App, outcome: Outcome, columns: Size) {
   vote_table.show(app.puzzle.session, outcome, app.bill, columns)
   ui.spacer()
   status_line(app, outcome)
-  key_line([
-    ("↕↔", "move"),
-    ("1 2 3", "bill"),
-
-    ("+ -", "fund"),
-    ("u", "undo"),
-    ("w", "whip"),
-    ("Enter", "vote"),
-    ("?", "help"),
-    ("q", "quit"),
-  ])
 }
 
 fn status_line(app: App, outcome: Outcome) {
@@ -95,6 +100,16 @@ fn status_line(app: App, outcome: Outcome) {
 }
 
 fn drafting_keys(edit app: App) {
+  key_line([
+    ("↕↔", "move"),
+    ("1 2 3", "bill"),
+    ("+ -", "fund"),
+    ("u", "undo"),
+    ("w", "whip"),
+    ("Enter", "vote"),
+    ("?", "help"),
+    ("q", "quit"),
+  ])
   if is_either(:up, 'k') { app.move_cursor(down: -1) }
   if is_either(:down, 'j') { app.move_cursor(down: 1) }
   if is_either(:left, 'h') { app.move_cursor(right: -1) }
@@ -116,8 +131,7 @@ fn drafting_keys(edit app: App) {
   if ui.is_pressed(:char('?')) { app.open(:help) }
 }
 
-fn results_screen(edit app: App, outcome: Outcome) {
-  results.show(app, outcome)
+fn results_keys(edit app: App) {
   key_line([
     ("Enter", "keep drafting"),
     ("n", "next session"),
@@ -129,8 +143,7 @@ fn results_screen(edit app: App, outcome: Outcome) {
   if ui.is_pressed(:char('S')) { app.open(:solution) }
 }
 
-fn solution_screen(edit app: App, outcome: Outcome) {
-  results.show(app, outcome)
+fn solution_keys(edit app: App) {
   key_line([
     ("Enter", "keep drafting"),
     ("c", "copy to my table"),
@@ -154,8 +167,9 @@ fn is_either(key: Key, alternative: Char) -> Bool {
   ui.is_pressed(key) or ui.is_pressed(:char(alternative))
 }
 
-fn key_line(keys: [(Str, Str)]) {
+fn key_line(keys: [(Str, Str)], question: Str? = none) {
   ui.row(gap: 2, padding: (1, 0), () => {
+    if question is some(words) { ui.label(words, style: Style { ..look.warning, bold: true }) }
     for (key, action) in keys {
       ui.styled_text(
         [tui.Run { text: key, style: look.accent }, tui.Run { text: " {action}" }],

@@ -43,7 +43,7 @@ test "a small window says what it needs, and takes no moves" {
   expect screen.words().list().join(" ").contains("press q to quit")
 }
 
-test "q quits from every screen, and from a small window" {
+test "before any draft has changed, q quits from every screen, and from a small window" {
   (keys, size) =
     each(("", (80, 24)), ("?", (80, 24)), ("\r", (80, 24)), ("S", (80, 24)), ("", (40, 10)))
   var app = App.new(7), session = ui.Session.new(size)

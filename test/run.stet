@@ -35,6 +35,8 @@ fn main() {
   terminal.add("Sc\r".bytes)
   wait_for(terminal, edit screen, "9 of 9 promises kept")
   terminal.add("q".bytes)
+  wait_for(terminal, edit screen, "Quit and lose every draft?")
+  terminal.add("y".bytes)
 
   // Read to the end, since it can't end while the terminal's buffer is full.
   while tasks.limit_waits(10s, () => terminal.next()) is not none {}

@@ -42,7 +42,7 @@ fn with_game<E>(number: Int, play: fn(net.Conn, edit tui.Pane) fails E) {
   var screen = tui.Pane.new(80, 24, 0)
   expect_quickly(terminal, edit screen, "", "To win")
   play(terminal, edit screen)
-  terminal.add("q".bytes)
+  terminal.add("qy".bytes)
 
   // Read to the end, since it can't end while the terminal's buffer is full.
   while tasks.limit_waits(10s, () => terminal.next()) is not none {}
