@@ -109,6 +109,12 @@ pub type App {
       and (@is_tip_counted or not old @is_tip_counted)
   }
 
+  // While the whip's words stand, no key starts another search. So one that's held doesn't search
+  // at each repeat.
+  claim every pub method except [next_session, previous_session] {
+    if old @remark is not none { search.best_route never called }
+  }
+
   // Nothing that's done in one session changes the work in another.
   claim every method {
     every other: u32 {

@@ -2,7 +2,7 @@
 import net
 import tasks
 import extra/tui
-import ./timing { expect_quickly, with_game }
+import ./timing { expect_quickly, slow_sessions, with_game }
 
 const repeats = 60
 const time_held = 2s
@@ -34,6 +34,20 @@ fn hold_on_the_worst_draft(terminal: net.Conn, edit screen: tui.Pane) {
   expect_quickly(terminal, edit screen, "\r", headline)
 }
 
+// With everything in one bill, the nearest win is far away and few drafts can be ruled out.
+fn hold_on_one_bill(terminal: net.Conn, edit screen: tui.Pane) {
+  expect_quickly(terminal, edit screen, "\r" + "1j".repeat(9), "> I")
+  for key in ["w", "W"] {
+    hold(terminal, edit screen, key)
+    expect_quickly(terminal, edit screen, "?", "To win")
+    expect_quickly(terminal, edit screen, "\r", "Faction")
+  }
+}
+
 fn main() {
+  for number in slow_sessions {
+    with_game(number, (terminal, edit screen) => hold_on_one_bill(terminal, edit screen))
+  }
+
   with_game(1656301, (terminal, edit screen) => hold_on_the_worst_draft(terminal, edit screen))
 }
