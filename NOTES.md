@@ -72,6 +72,7 @@ for the help's table: the bottom line has the keys that work now.
   `u` could undo changes it, even funding a shelved clause, and so does `u`. Being told that nothing
   is better is free. Tips cost no points, and undoing doesn't uncount them.
 - In any session, starting and every key take under a second, and moving and drafting are instant.
+  After `w` or `W` is held for 2 seconds, at 30 repeats a second, the next key takes under one too.
 - Sessions are numbered from 0 to 4294967295, in a circle. `n` goes to the next and `p` to the one
   before, played or not, and only from the results or the solution. They don't ask first.
 - Until I quit, every session that I leave keeps its draft, with the funding on the shelf, its best

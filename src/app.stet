@@ -42,6 +42,8 @@ pub type App {
   pub readonly best: Win? = none,
   // This lasts until the draft, the cursor or the screen changes.
   pub readonly remark: Remark? = none,
+  // The whip's goal for this draft, once it's been found. A search is too slow for a held key.
+  goal: Route? = none,
   // How often the whip has advised. Asking again is free until the draft changes.
   pub readonly tips: Size = 0,
   is_tip_counted: Bool = false,
@@ -107,6 +109,14 @@ pub type App {
       and @best == old @best
       and @earlier_drafts == old @earlier_drafts
       and (@is_tip_counted or not old @is_tip_counted)
+  }
+
+  // A goal that's kept is the one that a new search would find, ties and all.
+  claim if @goal is some(goal) { is_best_goal(@puzzle, @draft, @best, goal) }
+
+  // The whip's words are about that goal, unless nothing can beat the best so far.
+  claim if @remark is not none {
+    @goal is not none or (@best is some(best) and best.score == @best_possible)
   }
 
   // While the whip's words stand, no key starts another search. So one that's held doesn't search
@@ -333,7 +343,11 @@ pub fn App.follow_whip(edit self) {
     @best == before.best
   }
 
-  if route.changes > 1 { @remark = :progress(route.changes - 1) }
+  if route.changes > 1 {
+    proof the_goal_stays(@puzzle, before.draft, before.best, route, clause, @draft)
+    @goal = Route { ..route, changes: route.changes - 1 }
+    @remark = :progress(route.changes - 1)
+  }
 }
 
 // Returns the whip's goal and its clause, for a tip. If nothing beats the best so far, the whip
@@ -344,7 +358,8 @@ fn App.consult_whip(edit self) -> (Route, ClauseId)? {
     and @best == old @best
     and @bill == old @bill
   claim if result is some((route, clause)) {
-    is_goal(@puzzle, @draft, @best, route)
+    @goal == some(route)
+      and is_best_goal(@puzzle, @draft, @best, route)
       and is_change(@draft[clause], route.draft[clause])
       and is_nearest(@puzzle, @draft, @best, route.changes, route.score)
       and @is_tip_counted
@@ -357,7 +372,11 @@ fn App.consult_whip(edit self) -> (Route, ClauseId)? {
       and every draft: Draft { not beats(@puzzle, draft, @best) }
   }
 
-  route = search.best_route(@puzzle, @draft, @score_to_reach()) else {
+  if @goal is none and @score_to_reach() <= @best_possible {
+    @goal = search.best_route(@puzzle, @draft, @score_to_reach())
+  }
+
+  route = @goal else {
     @remark = :nothing_better
     return none
   }
@@ -407,6 +426,7 @@ fn App.put_on_table(edit self, draft: Draft) {
 
   @draft = draft
   @has_drafted = true
+  @goal = none
   @remark = none
   @is_tip_counted = false
 }

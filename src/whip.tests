@@ -163,3 +163,12 @@ test "asking again is free until the draft changes, and undoing uncounts nothing
   _ = game.press(keys)
   expect game.app.tips == tips
 }
+
+test "sixty presses of w are one tip, and sixty of W stop at the best possible" {
+  var game = Game(1656301, written("2 1 3 0+ 1 3+ 0++ 1+ 1+"))
+  expect game.press("w".repeat(60)).text(22)
+    == "Whip: 9 changes would win with 51. Look at the Aqueducts, or press W."
+  expect game.press("?\r" + "W".repeat(60) + "\r").text(2)
+    == "You win! 9 of 9 promises kept, for 51 points, with 9 tips."
+  expect game.app.draft == written("1 2 2+ 3+ 2++ 1 2++ 2++ 3++")
+}
