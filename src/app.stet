@@ -413,19 +413,21 @@ fn App.redraft(edit self, draft: Draft) {
 
   if draft == @draft { return }
 
+  @has_drafted = true
   @earlier_drafts.push(@draft)
   @put_on_table(draft)
 }
 
 // Every change of the draft ends here.
 fn App.put_on_table(edit self, draft: Draft) {
+  proved require @has_drafted
+
   outcome = hold_votes(@puzzle.session, draft)
   if is_win(outcome, @puzzle.target) and outcome.score >= @score_to_reach() {
     @best = Win { draft, score: outcome.score }
   }
 
   @draft = draft
-  @has_drafted = true
   @goal = none
   @remark = none
   @is_tip_counted = false
