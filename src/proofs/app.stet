@@ -32,8 +32,6 @@ proof fn the_goal_stays(
   route.one_change(before, after, id, goal.draft)
   prove every rival: Draft {
     change_count(after, rival) >= change_count(before, rival) - 1
-  } by {
-    route.one_change(before, after, id, rival)
   }
 }
 
@@ -56,7 +54,6 @@ proof fn one_change_nearer(
   claim if goal.changes == 1 { hold_votes(session.session, after).score == goal.score }
 
   route.no_changes(after, goal.draft)
-  route.one_change(before, after, id, after)
   route.one_change(before, after, id, goal.draft)
   prove every rival: Draft {
     change_count(after, rival) >= change_count(before, rival) - 1
