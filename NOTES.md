@@ -1,11 +1,5 @@
 # Notes
 
-## Open question
-While `q` asks, should the line above the question stop naming keys? The ticket changes only the
-bottom line, and has other keys do nothing. So "Press Enter to call the vote" or "or press W" can
-stand above it, and be true only once I've stayed. For now they stay, and rule 9 is read as it is
-for the help's table: the bottom line has the keys that work now.
-
 ## Rules that must always hold
 1. A faction votes just as the preferences on my screen say, counting only the bills that have
    already passed.
@@ -16,7 +10,8 @@ for the help's table: the bottom line has the keys that work now.
 6. Each session's number always deals the same session, and the clerk's solution wins it.
 7. Every bill that passes enacts at least one promise.
 8. The clerk is credited only with the clerk's own draft, and only on the solution's screen.
-9. Each key that a screen names does there what the screen says.
+9. Each key that a screen names does there what the screen says. While `q` asks, only the bottom
+   line's keys work, and the rest of the screen stays as it was.
 10. Pressing `W` again and again beats my best so far in just the number of changes that the whip
     first named, and no fewer would do.
 11. Some draft wins with the best possible score, and none wins with more.
