@@ -111,3 +111,18 @@ test "the question is still there when the window is large enough again" {
   game.resize((80, 24))
   expect game.press("").runs == asked.runs and not game.has_quit()
 }
+
+test "the whip's words stand above the question, and its key works again once I've stayed" {
+  var game = Game(19, blank_draft)
+  asked = game.press("Wwq")
+  app = game.app
+  expect asked.text(22) == "Whip: 7 changes would win with 49. Look at the Bathhouses, or press W."
+  expect asked.text(23).starts_with("Quit and lose every draft?")
+  expect game.press("W\r").runs == asked.runs and game.app == app
+
+  game.resize((80, 23))
+  _ = game.press("yn")
+  game.resize((80, 24))
+  expect game.press("").runs == asked.runs and not game.has_quit()
+  expect game.press("nW").text(22) == "Whip: Bathhouses to Bill II, fair. 6 changes to go."
+}

@@ -52,6 +52,24 @@ test "c copies the solution as one move, which counts toward the best so far" {
   expect game.app.draft == clerks_draft
 }
 
+test "a second copy is no move, so one u takes both back" {
+  var game = Game(2, blank_draft)
+  page = game.press("ScScu\r")
+  expect game.app.draft == blank_draft and page.text(2).starts_with("Not yet")
+  expect page.text(3) == "Best so far: 42. Best possible: 43."
+}
+
+test "a copy doesn't replace a better win of mine as the best so far" {
+  mine = written("3 3+ 2 1 1++ 1 3++ 3+ 1++")
+  var game = Game(2, mine)
+  page = game.press("S")
+  expect page.text(2) == "The clerk saves the day: 9 of 9 promises kept, for 42 points."
+  expect page.text(3) == "Best so far: 43. Best possible: 43."
+  expect game.press("cw").text(22) == "Whip: 43 is the best possible."
+  expect game.press("b\r").text(2) == "You win! 9 of 9 promises kept, for 43 points, with 9 clues."
+  expect game.app.draft == mine
+}
+
 test "my win is still in the table after I've looked at the solution, left and come back" {
   var game = Game(2, my_win)
   _ = game.press("\rSn\rp")

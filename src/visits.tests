@@ -116,3 +116,30 @@ test "after coming back, a clue that I've seen and advice on the same draft are 
   _ = game.press(keys)
   expect game.app.advice_count() == clues and game.app.tips == tips
 }
+
+test "the whip's goal is for the session that I'm in, though both tables are blank" {
+  var game = Game(2, blank_draft)
+  first = "Whip: 7 changes would win with 40. Look at the Bathhouses, or press W."
+  expect game.press("w").text(22) == first
+  expect game.press("\rnw").text(22)
+    == "Whip: 8 changes would win with 48. Look at the Apiaries, or press W."
+  expect game.press("\rpw").text(22) == first
+  expect game.press("WWWWWWW\r").text(2)
+    == "You win! 7 of 9 promises kept, for 40 points, with 7 tips."
+  expect game.app.draft == written("0 2+ 0 1 1++ 1++ 2++ 3++ 1++")
+}
+
+test "a look at the last session's solution counts there, and not in session 0" {
+  var game = Game(4294967295, blank_draft)
+  expect game.press("S").text(2) == "The clerk saves the day: 9 of 9 promises kept, for 46 points."
+  expect game.press("n").text(0).starts_with("BUNDLE THE BILLS #0 ")
+  expect game.press("WWWWWWWW\r").text(2)
+    == "You win! 8 of 9 promises kept, for 50 points, with 8 tips."
+  expect game.app.draft == written("2 0 1 1++ 1++ 2++ 1 3++ 2++")
+
+  _ = game.press("p")
+  expect game.app.draft == blank_draft
+  expect game.press("WWWWWWWW\r").text(2)
+    == "You win! 8 of 9 promises kept, for 47 points, with 9 clues and 8 tips."
+  expect game.app.draft == written("2++ 1 1++ 3 3++ 1+ 3++ 0 1++")
+}

@@ -156,6 +156,18 @@ test "the whip wins session 3 in eight tips, and reaches the best possible in tw
   expect game.app.draft == written("1+ 1 2 1++ 2+ 3 1++ 2 3++")
 }
 
+test "the whip's goal follows my own move, and my undoing it" {
+  var game = Game(19, blank_draft)
+  first = "Whip: 8 changes would win with 49. Look at the Almshouses, or press W."
+  expect game.press("w").text(22) == first
+  expect game.press("3w").text(22)
+    == "Whip: 7 changes would win with 49. Look at the Bathhouses, or press W."
+  expect game.press("uw").text(22) == first
+  expect game.press("WWWWWWWW\r").text(2)
+    == "You win! 8 of 9 promises kept, for 49 points, with 10 tips."
+  expect game.app.draft == written("1 2+ 0 1+ 2 1 3++ 3++ 1++")
+}
+
 test "asking again is free until the draft changes, and undoing uncounts nothing" {
   (keys, tips) =
     each(("wjlw??w\r\rw0u-bw", 1), ("w1w", 2), ("w1uw", 2), ("w+w", 2), ("WuWu", 2), ("WW\rn", 0))
