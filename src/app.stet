@@ -3,7 +3,7 @@ import ./agenda { BillId, ClauseId, Draft, Funding, Placement, blank_draft, clau
 import ./generator
 import ./paged_map { PagedMap }
 import ./passage { Outcome, hold_votes }
-import ./puzzle { Puzzle, is_win }
+import ./puzzle { Puzzle, is_win, the_shelf_wins_nothing }
 import ./route { Route, change_count, first_change, is_change }
 import ./search { is_best_possible, wins_with }
 
@@ -21,7 +21,7 @@ pub type Remark = nudge(changes: Int, score: Int) | progress(changes_left: Int) 
 data Work {
   draft: Draft,
   best: Win?,
-  advised: [Bool; clause_count],
+  has_clue: [Bool; clause_count],
   tips: Size,
   is_tip_counted: Bool,
 }
@@ -36,7 +36,7 @@ pub type App {
   pub readonly clause: ClauseId = 0,
   pub readonly bill: BillId = 0,
   // The clauses whose place in the solution the player has seen. Undoing doesn't unsee them.
-  advised: [Bool; clause_count] = [false; clause_count],
+  has_clue: [Bool; clause_count] = [false; clause_count],
   earlier_drafts: List<Draft> = [],
   // The first draft to win with the highest score so far. Undoing doesn't lower it.
   pub readonly best: Win? = none,
@@ -78,13 +78,13 @@ pub type App {
 
   // The solution is never on the screen without counting as a clue for every clause.
   claim if @screen is :solution {
-    every id in 0..clause_count { @advised[id] }
+    every id in 0..clause_count { @has_clue[id] }
   }
 
   // No clue or tip is ever forgotten, and a tip is free only if one was counted on this very draft.
   claim every method except [go_to, next_session, previous_session] {
     @tips >= old @tips
-      and every id in 0..clause_count { @advised[id] or not (old @advised)[id] }
+      and every id in 0..clause_count { @has_clue[id] or not (old @has_clue)[id] }
       and (not @is_tip_counted
         or (@draft == old @draft and (old @is_tip_counted or @tips > old @tips)))
   }
@@ -174,7 +174,7 @@ fn App.go_to(edit self, number: u32) {
   @set_aside.put(@number, Work {
     draft: @draft,
     best: @best,
-    advised: @advised,
+    has_clue: @has_clue,
     tips: @tips,
     is_tip_counted: @is_tip_counted,
   })
@@ -183,7 +183,7 @@ fn App.go_to(edit self, number: u32) {
   if @set_aside.get(number) is some(work) {
     @draft = work.draft
     @best = work.best
-    @advised = work.advised
+    @has_clue = work.has_clue
     @tips = work.tips
     @is_tip_counted = work.is_tip_counted
   }
@@ -210,7 +210,7 @@ pub fn App.open(edit self, screen: Screen) {
   claim @screen == screen and @tips == old @tips and @clause == old @clause and @bill == old @bill
 
   if screen != @screen { @remark = none }
-  if screen is :solution { @advised = [true; clause_count] }
+  if screen is :solution { @has_clue = [true; clause_count] }
   @screen = screen
 }
 
@@ -263,16 +263,16 @@ fn App.fund(edit self, funding: Funding) { @place(Placement { ..@draft[@clause],
 // Places and funds the clause under the cursor as the solution does.
 pub fn App.ask_clerk(edit self) {
   claim @clause == old @clause and @draft[@clause] == @puzzle.solution[@clause]
-  claim @advised[@clause]
+  claim @has_clue[@clause]
 
   // A clue leaves the rest of the player's work alone, and the session too.
   claim @puzzle == old @puzzle
   claim every id in 0..clause_count { id == @clause or @draft[id] == (old @draft)[id] }
 
-  @advised[@clause] = true
-  advice = @puzzle.solution[@clause]
-  @point_at(@clause, advice.bill else @bill)
-  @place(advice)
+  @has_clue[@clause] = true
+  clue = @puzzle.solution[@clause]
+  @point_at(@clause, clue.bill else @bill)
+  @place(clue)
 }
 
 pub fn App.copy_solution(edit self) {
@@ -280,16 +280,16 @@ pub fn App.copy_solution(edit self) {
 
   // The player is given a win in the very session that they were playing.
   claim @puzzle == old @puzzle and is_win(hold_votes(@puzzle.session, @draft), @puzzle.target)
-  claim @advice_count() == clause_count
+  claim @clue_count() == clause_count
 
   @redraft(@puzzle.solution)
   @open(:drafting)
 }
 
-pub fn App.advice_count(self) -> Size {
-  claim result == range_list(0, clause_count).count(id => @advised[id])
+pub fn App.clue_count(self) -> Size {
+  claim result == range_list(0, clause_count).count(id => @has_clue[id])
 
-  @advised.count(is_advised => is_advised)
+  @has_clue.count(is_advised => is_advised)
 }
 
 // Moves the cursor to the whip's clause.
@@ -444,7 +444,7 @@ spec fn App.work_in(self, number: u32) -> Work {
   Work {
     draft: @draft,
     best: @best,
-    advised: @advised,
+    has_clue: @has_clue,
     tips: @tips,
     is_tip_counted: @is_tip_counted,
   }
@@ -454,7 +454,7 @@ spec fn no_work() -> Work {
   Work {
     draft: blank_draft,
     best: none,
-    advised: [false; clause_count],
+    has_clue: [false; clause_count],
     tips: 0,
     is_tip_counted: false,
   }

@@ -175,7 +175,7 @@ fn play_moves(edit game: Game, edit model: Model, puzzle: Puzzle, moves: [(Move,
 }
 
 fn Model.check(self, game: Game, page: Page, puzzle: Puzzle) {
-  expect game.app.draft == @draft() and game.app.advice_count() == @clues.size
+  expect game.app.draft == @draft() and game.app.clue_count() == @clues.size
   expect game.app.best == @best() and game.app.tips == @tips.size
   expect page.text(22).starts_with("Whip: ") == @is_whip_speaking
   expect game.app.puzzle == puzzle and game.app.screen == :drafting

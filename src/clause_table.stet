@@ -50,7 +50,7 @@ fn clause_row(app: App, outcome: Outcome, id: ClauseId) {
     }
 
     needs = if clause.needs is some(other) { look.initial(session.clauses[other]) } else { "" }
-    cell(needs, needs_width, if result is :blocked { look.warning } else { look.plain }, :center)
+    cell(needs, needs_width, if result is :stuck { look.warning } else { look.plain }, :center)
     for bill in 0..bill_count { slot(app, id, bill, result.style) }
     cell("{clause.cost(funding)}", cost_width, look.plain, :right)
     cell("{clause.points(funding)}", points_width, look.plain, :right)

@@ -5,7 +5,7 @@ import ./agenda { Funding, bill_count, clause_count, multiplier }
 pub type Standing =
   | absent
   | live(Funding)  // It takes effect if the bill passes.
-  | blocked        // The clause that it needs isn't law yet.
+  | stuck          // The clause that it needs isn't law yet.
   | unpaid         // The money that's left can't cover it.
 
 pub type Bill = [Standing; clause_count]

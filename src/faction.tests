@@ -25,11 +25,11 @@ test "a faction that gains nothing votes no" {
 }
 
 test "a clause that would have no effect sweetens nothing" {
-  expect ballot([each(Standing.blocked, Standing.unpaid), :live(:lean)]) == :weighed(-1)
+  expect ballot([each(Standing.stuck, Standing.unpaid), :live(:lean)]) == :weighed(-1)
 }
 
 test "a deal breaker outweighs everything, even if it would have no effect" {
-  breaker = each(Standing.live(:lean), Standing.blocked, Standing.unpaid)
+  breaker = each(Standing.live(:lean), Standing.stuck, Standing.unpaid)
   expect ballot([:live(:lavish), :absent, breaker], :loyal, History { ayes: 2 }) == :vetoed
 }
 
@@ -40,6 +40,6 @@ test "each temper remembers earlier bills in its own way" {
 }
 
 test "not even loyalty gets a vote for a bill that would enact nothing" {
-  standing = each(Standing.absent, Standing.blocked, Standing.unpaid)
+  standing = each(Standing.absent, Standing.stuck, Standing.unpaid)
   expect ballot([standing, standing, standing], :loyal, History { ayes: 2 }) == :nothing_to_enact
 }

@@ -8,7 +8,7 @@ pub table Fate | word: Str | style: Style {
   law          | "law"     | look.good
   shelved      | "shelf"   | look.muted
   defeated     | "falls"   | look.bad
-  blocked      | "stuck"   | look.warning
+  stuck        | "stuck"   | look.warning
   unpaid       | "unpaid"  | look.warning
 }
 
@@ -17,7 +17,7 @@ pub fn fate_of(draft: Draft, outcome: Outcome, id: ClauseId) -> Fate {
   bill = draft[id].bill else return :shelved
   match outcome.readings[bill].bill[id] {
     :live(_) => :defeated
-    :blocked => :blocked
+    :stuck => :stuck
     :unpaid => :unpaid
     :absent => panic("the outcome is of another draft")
   }
@@ -31,7 +31,7 @@ pub fn explain(session: Session, draft: Draft, outcome: Outcome, id: ClauseId) -
     :law => "takes effect, costs {clause.cost(funding)} and scores {clause.points(funding)}"
     :shelved => "in no bill yet{prerequisite(session, id)}"
     :defeated => "its bill has no majority"
-    :blocked => "has no effect{prerequisite(session, id)}"
+    :stuck => "has no effect{prerequisite(session, id)}"
     :unpaid => "too little money is left by its turn"
   }
 

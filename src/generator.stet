@@ -1,4 +1,4 @@
-// Invents sessions. Each is built around a plan, which is a draft that keeps all nine promises.
+// Invents sessions. Each is built around the clerk's solution, which keeps all nine promises.
 import random { Rng }
 import ./agenda { BillId, Clause, ClauseId, Draft, Funding, Placement, blank_draft, clause_count }
 import ./chamber { Chamber, faction_count }
@@ -9,8 +9,8 @@ import ./puzzle { Puzzle }
 
 const dependency_count = 3
 
-// How far below the plan's score the target is. A plan is usually within a few points of the best
-// draft, so without this some sessions would have only a handful of wins.
+// How far below the solution's score the target is. A solution is usually within a few points of
+// the best draft, so without this some sessions would have only a handful of wins.
 const leeway = 2
 
 // Each has 99 seats, and no faction that's near a majority.
@@ -49,26 +49,27 @@ pub fn deal(number: u32) -> Puzzle {
   }
 }
 
-// Returns none if the chamber that was drawn doesn't go along with the plan.
+// Returns none if the chamber that was drawn doesn't go along with the solution.
 fn attempt(edit rng: Rng) -> Puzzle? {
   claim if result is some(puzzle) { is_tight(puzzle) }
 
-  plan = draw_plan(edit rng)
-  clauses = draw_clauses(edit rng, plan)
+  solution = draw_solution(edit rng)
+  clauses = draw_clauses(edit rng, solution)
   var budget: Size = 0
   for id, clause in clauses {
-    invariant budget == range_list(0, id).sum(done => clauses[done].cost(plan[done].funding))
+    invariant budget == range_list(0, id).sum(done => clauses[done].cost(solution[done].funding))
 
-    budget += clause.cost(plan[id].funding)
+    budget += clause.cost(solution[id].funding)
   }
 
   session = Session { chamber: draw_chamber(edit rng), clauses, budget }
-  outcome = hold_votes(session, plan)
+  outcome = hold_votes(session, solution)
   if outcome.is_law.has(false) { return none }
   prove every id in 0..clause_count { outcome.is_law[id] }
-  prove budget == range_list(0, clause_count).sum(id => session.clauses[id].cost(plan[id].funding))
+  prove budget
+    == range_list(0, clause_count).sum(id => session.clauses[id].cost(solution[id].funding))
   prove outcome.spent == budget
-  Puzzle.checked(session, outcome.score - leeway, plan)
+  Puzzle.checked(session, outcome.score - leeway, solution)
 }
 
 // The solution keeps all nine promises, spends the whole budget and beats the target by 2.
@@ -79,7 +80,7 @@ spec fn is_tight(puzzle: Puzzle) -> Bool {
     and every id in 0..clause_count { outcome.is_law[id] }
 }
 
-fn draw_plan(edit rng: Rng) -> Draft {
+fn draw_solution(edit rng: Rng) -> Draft {
   var bills: [BillId; clause_count] = [0, 0, 1, 1, 2, 2, rng.below(3), rng.below(3), rng.below(3)]
   var fundings: [Funding; clause_count] = [
     :lean,
@@ -95,15 +96,15 @@ fn draw_plan(edit rng: Rng) -> Draft {
   rng.shuffle(edit bills)
   rng.shuffle(edit fundings)
 
-  var plan = blank_draft
+  var solution = blank_draft
   for id in 0..clause_count {
-    plan[id] = Placement { bill: bills[id], funding: fundings[id] }
+    solution[id] = Placement { bill: bills[id], funding: fundings[id] }
   }
 
-  plan
+  solution
 }
 
-fn draw_clauses(edit rng: Rng, plan: Draft) -> Clauses {
+fn draw_clauses(edit rng: Rng, solution: Draft) -> Clauses {
   var clauses = names.clause_titles.map(titles => Clause {
     title: pick(edit rng, titles),
     price: rng.between(1, 3),
@@ -111,9 +112,10 @@ fn draw_clauses(edit rng: Rng, plan: Draft) -> Clauses {
   })
 
   ids = List.filled_by(clause_count, id => ClauseId(id))
-  latecomers = ids.filter(id => plan[id].bill != some(0))
+  latecomers = ids.filter(id => solution[id].bill != some(0))
   for id in rng.sample(latecomers, dependency_count) {
-    clauses[id].needs = pick(edit rng, ids.filter(other => is_earlier(plan[other], plan[id])))
+    clauses[id].needs =
+      pick(edit rng, ids.filter(other => is_earlier(solution[other], solution[id])))
   }
 
   to_array(clauses)

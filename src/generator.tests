@@ -52,7 +52,7 @@ test "drafting at random seldom wins" {
   for number in 1..=20 {
     puzzle = deal(u32(number))
     for _ in 0..100 {
-      if is_win(hold_votes(puzzle.session, draw_plan(edit rng)), puzzle.target) { wins += 1 }
+      if is_win(hold_votes(puzzle.session, draw_solution(edit rng)), puzzle.target) { wins += 1 }
     }
   }
 

@@ -20,7 +20,7 @@ table rule_for_standing(standing: Standing) -> Str? {
   :absent or :live(:lean) => none
   :live(:fair)            => "$$ doubles a clause's cost and every feeling about it, for one more point."
   :live(:lavish)          => "$$$ triples them, for two."
-  :blocked                => "stuck unless an earlier bill enacts another."
+  :stuck                  => "stuck unless an earlier bill enacts another."
   :unpaid                 => "paid for bill by bill, from the top. One that's stuck or unpaid is moot"
 }
 

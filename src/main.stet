@@ -43,8 +43,8 @@ fn run_on_screen(edit app: App) -> ui.Ending {
   (ending, received) = terminal.full_screen(time_to_stop, screen => with ScreenIo = screen.io() {
     options = ui.Options { uses_mouse: false, uses_alt: false }
     with ScreenIo = CappedWindow {} {
-      ui.run(edit app, options, (edit draft, edit provider) => with ui.View = edit provider {
-        view.show(edit draft)
+      ui.run(edit app, options, (edit game, edit provider) => with ui.View = edit provider {
+        view.show(edit game)
       })
     }
   })

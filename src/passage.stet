@@ -192,7 +192,7 @@ fn StatuteBook.draw_up(self, session: Session, draft: Draft, bill_id: BillId) ->
 
     cost = clause.cost(draft[id].funding)
     if clause.needs is some(needed) and not @is_law[needed] {
-      bill[id] = :blocked
+      bill[id] = :stuck
     } else if @spent + total + cost > session.budget {
       bill[id] = :unpaid
     } else {
@@ -252,7 +252,7 @@ spec fn standing_due(
 ) -> Standing {
   if session.clauses[id].needs is some(needed)
       and not is_law_before(draft, outcome.is_law, at, needed) {
-    return :blocked
+    return :stuck
   }
 
   spent = cost_before(session, draft, outcome.is_law, at)

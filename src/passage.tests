@@ -51,7 +51,7 @@ test "a clause that passed unpaid doesn't unlock another" {
   session.clauses[2].needs = 0
   draft[0].funding = :lavish
   outcome = hold_votes(session, draft)
-  expect outcome.readings[0].passed() and outcome.readings[1].bill[2] == :blocked
+  expect outcome.readings[0].passed() and outcome.readings[1].bill[2] == :stuck
 }
 
 test "a bitter faction resents a bill that passed against it, but not one that failed" {

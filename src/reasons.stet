@@ -53,7 +53,7 @@ fn pros_and_cons(session: Session, reading: Reading, id: FactionId) -> List<Reas
     appeal = bloc.stances[at].appeal(reading.bill[at])
     if appeal != 0 {
       reasons.push(weighing(clause.title, look.initial(clause), appeal))
-    } else if reading.bill[at] is :blocked | :unpaid and bloc.stances[at] != :weighs(0) {
+    } else if reading.bill[at] is :stuck | :unpaid and bloc.stances[at] != :weighs(0) {
       reasons.push(Reason {
         full: "{clause.title} moot",
         brief: "{look.initial(clause)}=0",

@@ -66,7 +66,7 @@ fn headline(app: App, outcome: Outcome) -> Text {
 
   // It owns up to every clue and every tip.
   claim if result.starts_with("You win!") {
-    result.ends_with(", with {help_taken(app.advice_count(), app.tips)}.")
+    result.ends_with(", with {help_taken(app.clue_count(), app.tips)}.")
   }
 
   kept = "{outcome.is_law.count(is_law => is_law)} of {clause_count} promises kept"
@@ -75,7 +75,7 @@ fn headline(app: App, outcome: Outcome) -> Text {
       return "The clerk saves the day: {kept}, for {outcome.score} points."
     }
 
-    "You win! {kept}, for {outcome.score} points, with {help_taken(app.advice_count(), app.tips)}."
+    "You win! {kept}, for {outcome.score} points, with {help_taken(app.clue_count(), app.tips)}."
   } else if outcome.readings.any(reading => not reading.passed()) {
     "Not yet: {kept}, but all three bills must pass."
   } else if majority_count(outcome) < bill_count {

@@ -35,7 +35,7 @@ test "the search agrees with trying every draft nearby" (
 test "a goal may shelve a clause, or leave it stuck or unpaid" {
   (number, mine, goal, fate) = each(
     (2, "1 2+ 0 1 1++ 2 2++ 3++ 1++", "0 2+ 3 1 1++ 2 2++ 3++ 1++", Fate.shelved),
-    (2, "3 3+ 2 1 1++ 3 3++ 3++ 1++", "2 3+ 2 1 1++ 3 3++ 3++ 1++", Fate.blocked),
+    (2, "3 3+ 2 1 1++ 3 3++ 3++ 1++", "2 3+ 2 1 1++ 3 3++ 3++ 1++", Fate.stuck),
     (3, "1++ 2 2++ 1 3 3+ 2++ 3++ 3+", "1++ 2 2++ 1 3 3+ 2++ 3++ 3+", Fate.unpaid),
   )
   puzzle = generator.deal(u32(number))

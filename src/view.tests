@@ -93,8 +93,8 @@ test "undo takes back one change at a time, and skips keys that changed nothing"
   expect app_after("1uuu").draft == app_after("").draft
 }
 
-test "the clerk's advice is counted once for each clause, even if it's undone" {
-  expect app_after("ccjcuu").advice_count() == 2
+test "a clue is counted once for each clause, even if it's undone" {
+  expect app_after("ccjcuu").clue_count() == 2
   expect app_after("cj".repeat(9)).draft == app_after("Sc").draft
 }
 

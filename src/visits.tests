@@ -114,7 +114,7 @@ test "after coming back, a clue that I've seen and advice on the same draft are 
   (keys, clues, tips) = each(("w\rn\rpw", 0, 1), ("w1\rn\rpw", 0, 2), ("c\rn\rpcjc", 2, 0))
   var game = Game(3, blank_draft)
   _ = game.press(keys)
-  expect game.app.advice_count() == clues and game.app.tips == tips
+  expect game.app.clue_count() == clues and game.app.tips == tips
 }
 
 test "the whip's goal is for the session that I'm in, though both tables are blank" {

@@ -16,18 +16,18 @@ spec fn is_best_goal(puzzle: Puzzle, mine: Draft, best: Win?, goal: Route) -> Bo
 
 // One change brings no rival more than one nearer, and ties don't depend on the player's draft.
 proof fn the_goal_stays(
-  session: Puzzle,
+  puzzle: Puzzle,
   before: Draft,
   best: Win?,
   goal: Route,
   id: ClauseId,
   after: Draft,
 ) {
-  require is_best_goal(session, before, best, goal)
+  require is_best_goal(puzzle, before, best, goal)
   require is_change(before[id], goal.draft[id]) and not is_change(after[id], goal.draft[id])
   require every other in 0..clause_count { other == id or after[other] == before[other] }
 
-  claim is_best_goal(session, after, best, Route { ..goal, changes: goal.changes - 1 })
+  claim is_best_goal(puzzle, after, best, Route { ..goal, changes: goal.changes - 1 })
 
   route.one_change(before, after, id, goal.draft)
   prove every rival: Draft {
@@ -36,22 +36,22 @@ proof fn the_goal_stays(
 }
 
 proof fn one_change_nearer(
-  session: Puzzle,
+  puzzle: Puzzle,
   before: Draft,
   best: Win?,
   goal: Route,
   id: ClauseId,
   after: Draft,
 ) {
-  require is_goal(session, before, best, goal)
-    and is_nearest(session, before, best, goal.changes, goal.score)
+  require is_goal(puzzle, before, best, goal)
+    and is_nearest(puzzle, before, best, goal.changes, goal.score)
   require is_change(before[id], goal.draft[id]) and not is_change(after[id], goal.draft[id])
   require every other in 0..clause_count { other == id or after[other] == before[other] }
 
   claim change_count(before, after) == 1 and goal.changes >= 1
-  claim is_nearest(session, after, best, goal.changes - 1, goal.score)
-  claim beats(session, after, best) == (goal.changes == 1)
-  claim if goal.changes == 1 { hold_votes(session.session, after).score == goal.score }
+  claim is_nearest(puzzle, after, best, goal.changes - 1, goal.score)
+  claim beats(puzzle, after, best) == (goal.changes == 1)
+  claim if goal.changes == 1 { hold_votes(puzzle.session, after).score == goal.score }
 
   route.no_changes(after, goal.draft)
   route.one_change(before, after, id, goal.draft)
@@ -61,5 +61,5 @@ proof fn one_change_nearer(
     route.one_change(before, after, id, rival)
   }
 
-  if goal.changes == 1 { puzzle.the_shelf_wins_nothing(session, after, goal.draft) }
+  if goal.changes == 1 { the_shelf_wins_nothing(puzzle, after, goal.draft) }
 }

@@ -16,13 +16,13 @@ spec fn stands_rightly(
   bill_cost: Int,
 ) -> Bool {
   is_in_bill = draft[id].bill == some(bill_id)
-  is_waiting = session.clauses[id].needs is some(needed) and not book.is_law[needed]
+  is_stuck = session.clauses[id].needs is some(needed) and not book.is_law[needed]
   match standing {
     :absent => not is_in_bill
-    :blocked => is_in_bill and is_waiting
-    :live(funding) => is_in_bill and not is_waiting and funding == draft[id].funding
+    :stuck => is_in_bill and is_stuck
+    :live(funding) => is_in_bill and not is_stuck and funding == draft[id].funding
     :unpaid => is_in_bill
-      and not is_waiting
+      and not is_stuck
       and book.spent + bill_cost + cost_of(session, draft, id) > session.budget
   }
 }
@@ -36,7 +36,7 @@ spec fn is_paid_in_turn(
 ) -> Bool {
   due = book.spent + cost_above(session, draft, bill, id) + cost_of(session, draft, id)
   match bill[id] {
-    :absent | :blocked => true
+    :absent | :stuck => true
     :live(_) => due <= session.budget
     :unpaid => due > session.budget
   }
