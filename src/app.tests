@@ -1,4 +1,5 @@
 import random { Rng }
+import ./agenda { blank_draft }
 import ./nearby { tidied }
 import ./player { Game, Page }
 import ./samples { written }
@@ -175,10 +176,10 @@ fn play_moves(edit game: Game, edit model: Model, puzzle: Puzzle, moves: [(Move,
 }
 
 fn Model.check(self, game: Game, page: Page, puzzle: Puzzle) {
-  expect game.app.draft == @draft() and game.app.clue_count() == @clues.size
-  expect game.app.best == @best() and game.app.tips == @tips.size
+  expect game.app.work.draft == @draft() and game.app.work.clue_count() == @clues.size
+  expect game.app.work.best == @best() and game.app.work.tips == @tips.size
   expect page.text(22).starts_with("Whip: ") == @is_whip_speaking
-  expect game.app.puzzle == puzzle and game.app.screen == :drafting
+  expect game.app.puzzle == puzzle and game.app.visit.screen == :drafting
   expect page.text(2 + @clause, 0, 2) == ">"
   expect page.text(2 + @clause, 18 + 5 * @bill, 5).starts_with("[")
 }
@@ -194,17 +195,17 @@ test "b brings back the first draft to reach the best score, as one move" {
   var game = Game(2, blank_draft)
   _ = game.press("Scj-jjj+")
   mine = written("3 2+ 2 2 1++ 1+ 3+ 1 1++")
-  expect game.app.draft == mine and game.app.outcome().score == 42
+  expect game.app.work.draft == mine and game.app.outcome().score == 42
   expect game.press("b\r").text(2) == "You win! 9 of 9 promises kept, for 42 points, with 9 clues."
-  expect game.app.draft == game.app.puzzle.solution
+  expect game.app.work.draft == game.app.puzzle.solution
   _ = game.press("\ru")
-  expect game.app.draft == mine
+  expect game.app.work.draft == mine
 }
 
 test "a better win becomes the best, though it's undone and never voted on" {
   var game = Game(2, blank_draft)
   _ = game.press("Scj-jjj+jj2+uuuuub")
-  expect game.app.draft == written("3 2+ 2 2 1++ 1+ 2++ 1 1++")
+  expect game.app.work.draft == written("3 2+ 2 2 1++ 1+ 2++ 1 1++")
 }
 
 test "an unplayed session opens just as a new game does, but for the work that quitting would lose" {

@@ -29,7 +29,7 @@ fn headings(app: App) {
   ui.row(() => {
     cell("  Clause", title_width, look.strong)
     cell("Needs", needs_width, look.strong)
-    look.bill_headings(app.bill)
+    look.bill_headings(app.visit.bill)
     cell("Cost", cost_width, look.strong, :right)
     cell("Pts", points_width, look.strong, :right)
     for bloc in app.puzzle.session.chamber { cell(bloc.name, stance_width, look.strong, :right) }
@@ -40,10 +40,10 @@ fn headings(app: App) {
 fn clause_row(app: App, outcome: Outcome, id: ClauseId) {
   session = app.puzzle.session
   clause = session.clauses[id]
-  funding = app.draft[id].funding
-  result = fate_of(app.draft, outcome, id)
+  funding = app.work.draft[id].funding
+  result = fate_of(app.work.draft, outcome, id)
   ui.row(() => {
-    if id == app.clause {
+    if id == app.visit.clause {
       cell("> {clause.title}", title_width, look.accent)
     } else {
       cell("  {clause.title}", title_width)
@@ -60,10 +60,10 @@ fn clause_row(app: App, outcome: Outcome, id: ClauseId) {
 }
 
 fn slot(app: App, id: ClauseId, bill: BillId, style: Style) {
-  placement = app.draft[id]
+  placement = app.work.draft[id]
   is_here = placement.bill == some(bill)
   mark = if is_here { look.coins(placement.funding) } else { " · " }
-  if id == app.clause and bill == app.bill {
+  if id == app.visit.clause and bill == app.visit.bill {
     cell("[{mark}]", bill_width, look.accent)
   } else {
     cell(" {mark} ", bill_width, if is_here { style } else { look.muted })

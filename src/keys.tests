@@ -108,7 +108,7 @@ test "each key on a screen's bottom line does there what the line says" {
     each((Screen.help, 2), (Screen.drafting, 8), (Screen.results, 5), (Screen.solution, 5))
   var game = game_on(screen)
   named = bottom_line(game.press(""))
-  expect game.app.screen == screen and named.size == count
+  expect game.app.visit.screen == screen and named.size == count
   for hint in named { check_hint(screen, hint) }
 }
 
@@ -132,9 +132,9 @@ fn key_for(named: [Hint], action: Str) -> Text {
 
 test "the key that the drafting screen names for undo takes back a move" {
   var game = game_on(:drafting)
-  before = game.app.draft
+  before = game.app.work.draft
   _ = game.press(key_for(bottom_line(game.press("3")), "undo"))
-  expect game.app.draft == before
+  expect game.app.work.draft == before
 }
 
 test "the key that the results name for the next session deals it" {
@@ -148,7 +148,7 @@ test "the key that the help names for the solution shows it, and the key named t
   page = game.press(key_for(help_table(), "show the clerk's solution"))
   expect page.text(2).starts_with("The clerk saves the day")
   _ = game.press(key_for(bottom_line(page), "copy to my table"))
-  expect game.app.draft == written("3 2++ 2 2 1+ 1+ 3+ 1 1++")
+  expect game.app.work.draft == written("3 2++ 2 2 1+ 1+ 3+ 1 1++")
 }
 
 test "the key that a winning draft's line names calls the vote" {

@@ -41,7 +41,9 @@ test "once any draft has changed, no one key ends the game, on any screen" {
   for _ in 0..rng.below(6) {
     before = game.app
     _ = game.press(Step.all[rng.below(Step.all.size)].keys)
-    if game.app.number == before.number and game.app.draft != before.draft { has_changed = true }
+    if game.app.number == before.number and game.app.work.draft != before.work.draft {
+      has_changed = true
+    }
   }
 
   _ = game.press(each("", "?", "\r", "S"))
@@ -53,7 +55,7 @@ test "a slip on q doesn't lose the draft in a session that I've left" {
   _ = game.press("1\rnq")
   expect not game.has_quit()
   _ = game.press("n\rp")
-  expect game.app.number == 2 and game.app.draft == written("1 0 0 0 0 0 0 0 0")
+  expect game.app.number == 2 and game.app.work.draft == written("1 0 0 0 0 0 0 0 0")
 }
 
 test "q asks on the bottom line of any screen, and n or Esc brings that screen back as it was" {

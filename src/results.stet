@@ -57,25 +57,25 @@ fn headline(app: App, outcome: Outcome) -> Text {
 
   // Any win in the player's own table is the player's, however it got there.
   claim result.starts_with("You win!")
-    == (is_win(outcome, app.puzzle.target) and app.screen is not :solution)
+    == (is_win(outcome, app.puzzle.target) and app.visit.screen is not :solution)
 
   // The clerk is credited only on the solution's screen, and only with the clerk's own draft.
   claim result.starts_with("The clerk")
-    == (is_win(outcome, app.puzzle.target) and app.screen is :solution)
+    == (is_win(outcome, app.puzzle.target) and app.visit.screen is :solution)
   claim if result.starts_with("The clerk") { app.shown_draft() == app.puzzle.solution }
 
   // It owns up to every clue and every tip.
   claim if result.starts_with("You win!") {
-    result.ends_with(", with {help_taken(app.clue_count(), app.tips)}.")
+    result.ends_with(", with {help_taken(app.work.clue_count(), app.work.tips)}.")
   }
 
   kept = "{outcome.is_law.count(is_law => is_law)} of {clause_count} promises kept"
   if is_win(outcome, app.puzzle.target) {
-    if app.screen is :solution {
+    if app.visit.screen is :solution {
       return "The clerk saves the day: {kept}, for {outcome.score} points."
     }
 
-    "You win! {kept}, for {outcome.score} points, with {help_taken(app.clue_count(), app.tips)}."
+    "You win! {kept}, for {outcome.score} points, with {help_taken(app.work.clue_count(), app.work.tips)}."
   } else if outcome.readings.any(reading => not reading.passed()) {
     "Not yet: {kept}, but all three bills must pass."
   } else if majority_count(outcome) < bill_count {
@@ -99,7 +99,7 @@ fn help_taken(clues: Size, tips: Size) -> Text {
 }
 
 fn best_scores(app: App) -> Text {
-  so_far = if app.best is some(best) { "{best.score}" } else { "none" }
+  so_far = if app.work.best is some(best) { "{best.score}" } else { "none" }
   "Best so far: {so_far}. Best possible: {app.best_possible}."
 }
 

@@ -30,7 +30,7 @@ test "my own win is still mine after I've copied the solution and undone that" {
 
 test "the clerk's draft is my win if I find it with no clue" {
   var game = Game(2, written("3 2++ 2 2 1+ 1+ 3+ 1 1++"))
-  expect game.app.draft == game.app.puzzle.solution
+  expect game.app.work.draft == game.app.puzzle.solution
   expect game.press("\r").text(2) == "You win! 9 of 9 promises kept, for 42 points, with no clues."
 }
 

@@ -37,25 +37,25 @@ test "other keys do nothing there" {
   expect page.text(3) == "Best so far: none. Best possible: 51."
   before = game.app
   _ = game.press(each("2", "u", "W", "S", "w", "b", "0", "+", "j", "\x1b[C", "?", "y"))
-  expect game.app == before and before.draft == written("1 0 0 0 0 0 0 0 0")
+  expect game.app == before and before.work.draft == written("1 0 0 0 0 0 0 0 0")
 }
 
 test "c copies the solution as one move, which counts toward the best so far" {
   var game = Game(2, my_win)
   _ = game.press("\rSn\rpjjl\rSc")
-  expect game.app.screen == :drafting and game.app.draft == clerks_draft
-  expect game.app.clause == 2 and game.app.bill == 1
+  expect game.app.visit.screen == :drafting and game.app.work.draft == clerks_draft
+  expect game.app.visit.clause == 2 and game.app.visit.bill == 1
   expect game.press("\r").text(3) == "Best so far: 42. Best possible: 43."
   _ = game.press("\ru")
-  expect game.app.draft == my_win
+  expect game.app.work.draft == my_win
   _ = game.press("b")
-  expect game.app.draft == clerks_draft
+  expect game.app.work.draft == clerks_draft
 }
 
 test "a second copy is no move, so one u takes both back" {
   var game = Game(2, blank_draft)
   page = game.press("ScScu\r")
-  expect game.app.draft == blank_draft and page.text(2).starts_with("Not yet")
+  expect game.app.work.draft == blank_draft and page.text(2).starts_with("Not yet")
   expect page.text(3) == "Best so far: 42. Best possible: 43."
 }
 
@@ -67,13 +67,13 @@ test "a copy doesn't replace a better win of mine as the best so far" {
   expect page.text(3) == "Best so far: 43. Best possible: 43."
   expect game.press("cw").text(22) == "Whip: 43 is the best possible."
   expect game.press("b\r").text(2) == "You win! 9 of 9 promises kept, for 43 points, with 9 clues."
-  expect game.app.draft == mine
+  expect game.app.work.draft == mine
 }
 
 test "my win is still in the table after I've looked at the solution, left and come back" {
   var game = Game(2, my_win)
   _ = game.press("\rSn\rp")
-  expect game.app.number == 2 and game.app.draft == my_win
+  expect game.app.number == 2 and game.app.work.draft == my_win
   page = game.press("\r")
   expect page.text(2) == "You win! 8 of 9 promises kept, for 41 points, with 9 clues."
   expect page.text(3) == "Best so far: 41. Best possible: 43."
@@ -84,10 +84,10 @@ test "after a slip from W to S, the whip still leads to a win" {
   _ = game.press("WSu\x1b")
   expect game.press("w").text(22)
     == "Whip: 7 changes would win with 49. Look at the Bathhouses, or press W."
-  expect game.app.draft == written("1 0 0 0 0 0 0 0 0")
+  expect game.app.work.draft == written("1 0 0 0 0 0 0 0 0")
   expect game.press("WWWWWWW\r").text(2)
     == "You win! 8 of 9 promises kept, for 49 points, with 9 clues and 8 tips."
-  expect game.app.draft == written("1 2+ 0 1+ 2 1 3++ 3++ 1++")
+  expect game.app.work.draft == written("1 2+ 0 1+ 2 1 3++ 3++ 1++")
 }
 
 // The keys that show something, or close it. None is a move on any screen.
@@ -110,7 +110,7 @@ test "whatever I look at, the game goes on as if I hadn't" (
 
   for key in ["w", "W", "u", "u", "b", "\rn\rp"] {
     expect game.press(key).text(22) == twin.press(key).text(22)
-    expect game.app.draft == twin.app.draft and game.app.best == twin.app.best
-    expect game.app.tips == twin.app.tips
+    expect game.app.work.draft == twin.app.work.draft and game.app.work.best == twin.app.work.best
+    expect game.app.work.tips == twin.app.work.tips
   }
 }

@@ -28,7 +28,7 @@ pub fn show(edit app: App) {
 
     outcome = app.outcome()
     title_bar(app, outcome)
-    match app.screen {
+    match app.visit.screen {
       :help => help.show(app.puzzle.target)
       :drafting => drafting_screen(app, outcome, columns)
       :results | :solution => results.show(app, outcome)
@@ -40,7 +40,7 @@ pub fn show(edit app: App) {
 
 // Draws the bottom line, and takes the screen's keys.
 fn screen_keys(edit app: App) {
-  match app.screen {
+  match app.visit.screen {
     :help => help_keys(edit app)
     :drafting => drafting_keys(edit app)
     :results => results_keys(edit app)
@@ -75,13 +75,13 @@ fn help_keys(edit app: App) {
 fn drafting_screen(app: App, outcome: Outcome, columns: Size) {
   clause_table.show(app, outcome)
   ui.separator()
-  vote_table.show(app.puzzle.session, outcome, app.bill, columns)
+  vote_table.show(app.puzzle.session, outcome, app.visit.bill, columns)
   ui.spacer()
   status_line(app, outcome)
 }
 
 fn status_line(app: App, outcome: Outcome) {
-  if app.remark is some(remark) {
+  if app.visit.remark is some(remark) {
     return ui.label(" {whip.words(app, remark)}", style: look.accent)
   }
 
@@ -95,8 +95,8 @@ fn status_line(app: App, outcome: Outcome) {
     return ui.label(news, style: Style { ..look.good, bold: true, reverse: true })
   }
 
-  note = fate.explain(app.puzzle.session, app.draft, outcome, app.clause)
-  ui.label(" {note}", style: fate.fate_of(app.draft, outcome, app.clause).style)
+  note = fate.explain(app.puzzle.session, app.work.draft, outcome, app.visit.clause)
+  ui.label(" {note}", style: fate.fate_of(app.work.draft, outcome, app.visit.clause).style)
 }
 
 fn drafting_keys(edit app: App) {

@@ -19,27 +19,27 @@ fn app_after(keys: Str) -> App { play(keys).0 }
 fn shows(keys: Str, text: Str) -> Bool { play(keys).1.words().list().join(" ").contains(text) }
 
 test "a digit moves a clause to that bill, and 0 shelves it" {
-  expect app_after("j13").draft[1].bill == 2 and app_after("j13").bill == 2
-  expect app_after("2+0").draft[0] == Placement { bill: none, funding: :fair }
+  expect app_after("j13").work.draft[1].bill == 2 and app_after("j13").visit.bill == 2
+  expect app_after("2+0").work.draft[0] == Placement { bill: none, funding: :fair }
 }
 
 test "Space puts a clause under the cursor, or takes it out" {
-  expect app_after("\x1b[B\x1b[C ").draft[1].bill == 1
-  expect app_after("1l ").draft[0].bill == 1
-  expect app_after("  ").draft[0].bill is none
+  expect app_after("\x1b[B\x1b[C ").work.draft[1].bill == 1
+  expect app_after("1l ").work.draft[0].bill == 1
+  expect app_after("  ").work.draft[0].bill is none
 }
 
 test "funding and the cursor stop at their ends" {
-  expect app_after("+++").draft[0].funding == :lavish
-  expect app_after("+--").draft[0].funding == :lean
-  expect app_after("kh").clause == 0 and app_after("kh").bill == 0
+  expect app_after("+++").work.draft[0].funding == :lavish
+  expect app_after("+--").work.draft[0].funding == :lean
+  expect app_after("kh").visit.clause == 0 and app_after("kh").visit.bill == 0
   far = app_after("jl".repeat(12))
-  expect far.clause == 8 and far.bill == 2
+  expect far.visit.clause == 8 and far.visit.bill == 2
 }
 
 test "a small window says what it needs, and takes no moves" {
   (app, screen) = play("1", size: each((79, 24), (80, 23)))
-  expect screen.contains("needs 80 columns") and app.draft[0].bill is none
+  expect screen.contains("needs 80 columns") and app.work.draft[0].bill is none
   expect screen.words().list().join(" ").contains("press q to quit")
 }
 
@@ -88,14 +88,14 @@ test "a line explains the fate of the clause under the cursor" {
 }
 
 test "undo takes back one change at a time, and skips keys that changed nothing" {
-  expect app_after("1+++1u").draft == app_after("1+").draft
-  expect app_after("1j2Scu").draft == app_after("1j2").draft
-  expect app_after("1uuu").draft == app_after("").draft
+  expect app_after("1+++1u").work.draft == app_after("1+").work.draft
+  expect app_after("1j2Scu").work.draft == app_after("1j2").work.draft
+  expect app_after("1uuu").work.draft == app_after("").work.draft
 }
 
 test "a clue is counted once for each clause, even if it's undone" {
-  expect app_after("ccjcuu").clue_count() == 2
-  expect app_after("cj".repeat(9)).draft == app_after("Sc").draft
+  expect app_after("ccjcuu").work.clue_count() == 2
+  expect app_after("cj".repeat(9)).work.draft == app_after("Sc").work.draft
 }
 
 test "any session can be won with the ordinary keys" (number: u32) {
@@ -130,7 +130,7 @@ test "the results draw every member once for each bill" (number: u32) {
 }
 
 test "after the vote, the player can go on drafting or start the next session" {
-  expect app_after("1\r\r").screen == :drafting and app_after("1\r\r").draft[0].bill == 0
+  expect app_after("1\r\r").visit.screen == :drafting and app_after("1\r\r").work.draft[0].bill == 0
   expect app_after("1c\rn").number == 8
   expect app_after("1n").number == 7
   expect play("\rn", number: u32.max_value()).0.number == 0
@@ -161,7 +161,7 @@ test "a draft that the clerk never thought of wins too" {
 
   (app, screen) = play("{nearly}kk+\r", number: 3)
   expect screen.contains("You win! 9 of 9 promises kept, for 46 points, with no clues.")
-  expect app.draft != app.puzzle.solution
+  expect app.work.draft != app.puzzle.solution
 }
 
 test "overspending leaves a clause of the last bill unpaid" {

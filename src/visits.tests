@@ -23,34 +23,35 @@ test "p does nothing on the help or the drafting screen" {
 test "p on the results opens the session before, though it hasn't been played" {
   var game = Game(3, blank_draft)
   expect game.press("\rp").text(0).starts_with("BUNDLE THE BILLS #2 Score 0/40 ")
-  expect game.app.draft == blank_draft and game.app.screen == :drafting
+  expect game.app.work.draft == blank_draft and game.app.visit.screen == :drafting
   expect game.press("\r").text(3) == "Best so far: none. Best possible: 43."
 }
 
 test "before session 0 comes the last, and n leads back from it" {
   var game = Game(0, blank_draft)
   expect game.press("3\rp").text(0).starts_with("BUNDLE THE BILLS #4294967295 ")
-  expect game.app.draft == blank_draft
+  expect game.app.work.draft == blank_draft
   expect game.press("\r").text(3) == "Best so far: none. Best possible: 48."
   expect game.press("n").text(0).starts_with("BUNDLE THE BILLS #0 ")
-  expect game.app.draft == written("3 0 0 0 0 0 0 0 0")
+  expect game.app.work.draft == written("3 0 0 0 0 0 0 0 0")
 }
 
 test "each session keeps its own draft, and opens at the top left with nothing to undo" {
   mine = written("3 3+ 2 1 1++ 3 3++ 3++ 1++")
   var game = Game(2, mine)
   expect game.press("jjll\rn").text(0).starts_with("BUNDLE THE BILLS #3 ")
-  expect game.app.draft == blank_draft
+  expect game.app.work.draft == blank_draft
 
   var page = game.press("2\rp")
-  expect page.text(0).starts_with("BUNDLE THE BILLS #2 Score 41/40 ") and game.app.draft == mine
+  expect page.text(0).starts_with("BUNDLE THE BILLS #2 Score 41/40 ")
+    and game.app.work.draft == mine
   expect page.text(2).starts_with("> Airships") and page.text(2, 18, 5).starts_with("[")
   before = game.app
   _ = game.press("u")
   expect game.app == before
 
   page = game.press("\rn")
-  expect game.app.number == 3 and game.app.draft == written("2 0 0 0 0 0 0 0 0")
+  expect game.app.number == 3 and game.app.work.draft == written("2 0 0 0 0 0 0 0 0")
   expect page.text(2).starts_with("> Apiaries") and page.text(2, 18, 5).starts_with("[")
 }
 
@@ -59,7 +60,7 @@ test "a win is still mine when I come back, and b and the whip remember it" {
   expect game.press("\rn\r").text(3) == "Best so far: none. Best possible: 49."
   expect game.press("p").text(22)
     == "This draft wins! Press Enter to call the vote, or try for a higher score."
-  expect game.app.draft == my_win
+  expect game.app.work.draft == my_win
   page = game.press("\r")
   expect page.text(2) == "You win! 8 of 9 promises kept, for 41 points, with no clues."
   expect page.text(3) == "Best so far: 41. Best possible: 43."
@@ -67,13 +68,13 @@ test "a win is still mine when I come back, and b and the whip remember it" {
   shelved = written("0 3+ 2 1 1++ 3 3++ 3++ 1++")
   expect game.press("\r0\rn\rn").text(0).starts_with("BUNDLE THE BILLS #4 ")
   _ = game.press("\rp\rp")
-  expect game.app.number == 2 and game.app.draft == shelved
+  expect game.app.number == 2 and game.app.work.draft == shelved
   expect game.press("w").text(22)
     == "Whip: 3 changes would win with 43. Look at the Airships, or press W."
   _ = game.press("b")
-  expect game.app.draft == my_win
+  expect game.app.work.draft == my_win
   _ = game.press("u")
-  expect game.app.draft == shelved
+  expect game.app.work.draft == shelved
 }
 
 test "funding on the shelf is kept" {
@@ -81,7 +82,7 @@ test "funding on the shelf is kept" {
   airships = game.press("++\rp\rn").facts().promises[0]
   expect airships.title == "Airships" and airships.bill is none and airships.cost == 9
   _ = game.press("1")
-  expect game.app.draft == written("1++ 0 0 0 0 0 0 0 0")
+  expect game.app.work.draft == written("1++ 0 0 0 0 0 0 0 0")
 }
 
 test "a session is still there after three hundred others" {
@@ -89,7 +90,7 @@ test "a session is still there after three hundred others" {
   for _ in 0..300 { _ = game.press("\rn") }
   expect game.app.number == 302
   for _ in 0..300 { _ = game.press("\rp") }
-  expect game.app.number == 2 and game.app.draft == my_win
+  expect game.app.number == 2 and game.app.work.draft == my_win
   expect game.press("\r").text(3) == "Best so far: 41. Best possible: 43."
 }
 
@@ -114,7 +115,7 @@ test "after coming back, a clue that I've seen and advice on the same draft are 
   (keys, clues, tips) = each(("w\rn\rpw", 0, 1), ("w1\rn\rpw", 0, 2), ("c\rn\rpcjc", 2, 0))
   var game = Game(3, blank_draft)
   _ = game.press(keys)
-  expect game.app.clue_count() == clues and game.app.tips == tips
+  expect game.app.work.clue_count() == clues and game.app.work.tips == tips
 }
 
 test "the whip's goal is for the session that I'm in, though both tables are blank" {
@@ -126,7 +127,7 @@ test "the whip's goal is for the session that I'm in, though both tables are bla
   expect game.press("\rpw").text(22) == first
   expect game.press("WWWWWWW\r").text(2)
     == "You win! 7 of 9 promises kept, for 40 points, with 7 tips."
-  expect game.app.draft == written("0 2+ 0 1 1++ 1++ 2++ 3++ 1++")
+  expect game.app.work.draft == written("0 2+ 0 1 1++ 1++ 2++ 3++ 1++")
 }
 
 test "a look at the last session's solution counts there, and not in session 0" {
@@ -135,11 +136,11 @@ test "a look at the last session's solution counts there, and not in session 0" 
   expect game.press("n").text(0).starts_with("BUNDLE THE BILLS #0 ")
   expect game.press("WWWWWWWW\r").text(2)
     == "You win! 8 of 9 promises kept, for 50 points, with 8 tips."
-  expect game.app.draft == written("2 0 1 1++ 1++ 2++ 1 3++ 2++")
+  expect game.app.work.draft == written("2 0 1 1++ 1++ 2++ 1 3++ 2++")
 
   _ = game.press("p")
-  expect game.app.draft == blank_draft
+  expect game.app.work.draft == blank_draft
   expect game.press("WWWWWWWW\r").text(2)
     == "You win! 8 of 9 promises kept, for 47 points, with 9 clues and 8 tips."
-  expect game.app.draft == written("2++ 1 1++ 3 3++ 1+ 3++ 0 1++")
+  expect game.app.work.draft == written("2++ 1 1++ 3 3++ 1+ 3++ 0 1++")
 }

@@ -4,12 +4,11 @@ import ./app { App, Remark }
 import ./look
 
 pub fn words(app: App, remark: Remark) -> Text {
-  title = app.puzzle.session.clauses[app.clause].title
+  title = app.puzzle.session.clauses[app.visit.clause].title
   match remark {
     :nudge(changes, score) =>
       "Whip: {counted(changes)} would win with {score}. Look at the {title}, or press W."
-    :progress(changes_left) =>
-      "Whip: {title} to {destination(app.draft[app.clause])}. {counted(changes_left)} to go."
+    :progress(changes_left) => "Whip: {title} to {destination(app.work.draft[app.visit.clause])}. {counted(changes_left)} to go."
     :nothing_better => "Whip: {app.best_possible} is the best possible."
   }
 }

@@ -11,7 +11,9 @@ test "w points at the whip's clause, in the same column, and leaves the draft al
   var game = Game(2, mine)
   page = game.press("jjjllw")
   expect page.text(22) == "Whip: 1 change would win with 41. Look at the Airships, or press W."
-  expect page.text(2).starts_with("> Airships") and game.app.bill == 2 and game.app.draft == mine
+  expect page.text(2).starts_with("> Airships")
+    and game.app.visit.bill == 2
+    and game.app.work.draft == mine
 }
 
 test "the whip's words stay until the draft, the cursor or the screen changes" {
@@ -47,7 +49,9 @@ test "a win's line comes back once the whip's words have gone" {
 test "if nothing is better, the whip only says so" {
   var game = Game(19, blank_draft)
   expect game.press("Scujl" + each("w", "W")).text(22) == "Whip: 51 is the best possible."
-  expect game.app.draft == blank_draft and game.app.clause == 1 and game.app.bill == 1
+  expect game.app.work.draft == blank_draft
+    and game.app.visit.clause == 1
+    and game.app.visit.bill == 1
 }
 
 test "W makes one change, and the cursor goes to the clause and its bill" {
@@ -55,12 +59,12 @@ test "W makes one change, and the cursor goes to the clause and its bill" {
   page = game.press("ScW")
   expect page.text(22) == "Whip: Bathhouses to Bill II, fair. 2 changes to go."
   expect page.text(3).starts_with("> Bathhouses I · [$$ ] ·")
-  expect game.app.draft == written("3 2+ 2 2 1+ 1+ 3+ 1 1++")
+  expect game.app.work.draft == written("3 2+ 2 2 1+ 1+ 3+ 1 1++")
   expect game.press("j").text(22) == win_line
 
   // After the last change, the line for a win shows instead.
   expect game.press("WW").text(22) == best_line
-  expect game.app.draft == written("3 2+ 2 2 1++ 1+ 2++ 1 1++")
+  expect game.app.work.draft == written("3 2+ 2 2 1++ 1+ 2++ 1 1++")
 }
 
 test "a clause that W shelves keeps its funding, and the cursor its column" {
@@ -68,13 +72,13 @@ test "a clause that W shelves keeps its funding, and the cursor its column" {
   mine = written("1{funding} 2+ 0 1 1++ 2 2++ 3++ 1++")
   var game = Game(2, mine)
   expect game.press("jllW").text(22) == "Whip: Airships to the shelf. 1 change to go."
-  expect game.app.clause == 0 and game.app.bill == 2
+  expect game.app.visit.clause == 0 and game.app.visit.bill == 2
   expect game.press("W").text(22) == win_line and game.app.outcome().score == 41
-  expect game.app.draft == written("0{funding} 2+ 3 1 1++ 2 2++ 3++ 1++")
+  expect game.app.work.draft == written("0{funding} 2+ 3 1 1++ 2 2++ 3++ 1++")
 
   // Each W is one move, and undoing it doesn't lower the best so far.
   page = game.press("uu\r")
-  expect game.app.draft == mine and page.text(2).starts_with("Not yet")
+  expect game.app.work.draft == mine and page.text(2).starts_with("Not yet")
   expect page.text(3) == "Best so far: 41. Best possible: 43."
   expect game.press("n\r").text(3) == "Best so far: none. Best possible: 49."
 }
@@ -84,7 +88,7 @@ test "the whip can start from nothing, in a session with eleven million wins" {
   expect game.press("w").text(22)
     == "Whip: 8 changes would win with 44. Look at the Apiaries, or press W."
   expect game.press("WWWWWWWW\r").text(3) == "Best so far: 44. Best possible: 48."
-  expect game.app.draft == written("2 0 1 2++ 1 1++ 1++ 3++ 1++")
+  expect game.app.work.draft == written("2 0 1 2++ 1 1++ 1++ 3++ 1++")
 }
 
 test "W does just what the whip named, each time, until the best possible" (
@@ -93,9 +97,9 @@ test "W does just what the whip named, each time, until the best possible" (
 ) {
   var game = Game(number, draft)
   while game.press("w").text(22).words().list() is [_, count, _, "would", _, _, score, ..] {
-    before = game.app.best
+    before = game.app.work.best
     for left in reverse 1..(count.to_int() else panic("{count} isn't a number")) {
-      expect game.press("W").text(22).contains(". {left} change") and game.app.best == before
+      expect game.press("W").text(22).contains(". {left} change") and game.app.work.best == before
     }
 
     expect game.press("W").text(22).starts_with("This draft wins")
@@ -111,8 +115,8 @@ test "W does just what the whip named, each time, until the best possible" (
 test "a nudge and the change that follows it are one tip, and being told of nothing better is none" {
   var game = Game(2, written("3 3+ 2 1 1++ 3 3++ 3++ 1++"))
   expect game.press("\r").text(3) == "Best so far: none. Best possible: 43."
-  expect game.press("\rwwW").text(22) == win_line and game.app.bill == 1
-  expect game.app.draft == written("2 3+ 2 1 1++ 3 3++ 3++ 1++")
+  expect game.press("\rwwW").text(22) == win_line and game.app.visit.bill == 1
+  expect game.app.work.draft == written("2 3+ 2 1 1++ 3 3++ 3++ 1++")
   var page = game.press("\r")
   expect page.text(2) == "You win! 8 of 9 promises kept, for 41 points, with 1 tip."
   expect page.text(3) == "Best so far: 41. Best possible: 43."
@@ -121,7 +125,7 @@ test "a nudge and the change that follows it are one tip, and being told of noth
   expect page.text(22) == "Whip: Bathhouses to Bill II, lean. 1 change to go."
   expect page.text(0).contains("Score 33/")
   expect game.press("W").text(22) == best_line
-  expect game.app.draft == written("2 2 2 1 1++ 1 3++ 3++ 1++")
+  expect game.app.work.draft == written("2 2 2 1 1++ 1 3++ 3++ 1++")
   expect game.press("w").text(22) == "Whip: 43 is the best possible."
   expect game.press("\r").text(2) == "You win! 9 of 9 promises kept, for 43 points, with 3 tips."
 }
@@ -137,12 +141,12 @@ test "the whip's draft is the player's win, and so is the clerk's when b brings 
   mine = written("3 2+ 2 2 1++ 1+ 3+ 1 1++")
   expect game.press("ScWW\r").text(2)
     == "You win! 9 of 9 promises kept, for 42 points, with 9 clues and 2 tips."
-  expect game.app.draft == mine
+  expect game.app.work.draft == mine
   expect game.press("\rb\r").text(2)
     == "You win! 9 of 9 promises kept, for 42 points, with 9 clues and 2 tips."
-  expect game.app.draft == game.app.puzzle.solution
+  expect game.app.work.draft == game.app.puzzle.solution
   _ = game.press("\ru")
-  expect game.app.draft == mine
+  expect game.app.work.draft == mine
 }
 
 test "the whip wins session 3 in eight tips, and reaches the best possible in two more" {
@@ -151,9 +155,9 @@ test "the whip wins session 3 in eight tips, and reaches the best possible in tw
     == "Whip: 8 changes would win with 48. Look at the Apiaries, or press W."
   expect game.press("WWWWWWWW\r").text(2)
     == "You win! 8 of 9 promises kept, for 48 points, with 8 tips."
-  expect game.app.draft == written("1+ 1 2 1++ 2+ 3++ 1++ 0 3++")
+  expect game.app.work.draft == written("1+ 1 2 1++ 2+ 3++ 1++ 0 3++")
   expect game.press("\rWW").text(22) == best_line and game.app.outcome().score == 49
-  expect game.app.draft == written("1+ 1 2 1++ 2+ 3 1++ 2 3++")
+  expect game.app.work.draft == written("1+ 1 2 1++ 2+ 3 1++ 2 3++")
 }
 
 test "the whip's goal follows my own move, and my undoing it" {
@@ -165,7 +169,7 @@ test "the whip's goal follows my own move, and my undoing it" {
   expect game.press("uw").text(22) == first
   expect game.press("WWWWWWWW\r").text(2)
     == "You win! 8 of 9 promises kept, for 49 points, with 10 tips."
-  expect game.app.draft == written("1 2+ 0 1+ 2 1 3++ 3++ 1++")
+  expect game.app.work.draft == written("1 2+ 0 1+ 2 1 3++ 3++ 1++")
 }
 
 test "asking again is free until the draft changes, and undoing uncounts nothing" {
@@ -173,7 +177,7 @@ test "asking again is free until the draft changes, and undoing uncounts nothing
     each(("wjlw??w\r\rw0u-bw", 1), ("w1w", 2), ("w1uw", 2), ("w+w", 2), ("WuWu", 2), ("WW\rn", 0))
   var game = Game(3, blank_draft)
   _ = game.press(keys)
-  expect game.app.tips == tips
+  expect game.app.work.tips == tips
 }
 
 test "sixty presses of w are one tip, and sixty of W stop at the best possible" {
@@ -182,5 +186,5 @@ test "sixty presses of w are one tip, and sixty of W stop at the best possible" 
     == "Whip: 9 changes would win with 51. Look at the Aqueducts, or press W."
   expect game.press("?\r" + "W".repeat(60) + "\r").text(2)
     == "You win! 9 of 9 promises kept, for 51 points, with 9 tips."
-  expect game.app.draft == written("1 2 2+ 3+ 2++ 1 2++ 2++ 3++")
+  expect game.app.work.draft == written("1 2 2+ 3+ 2++ 1 2++ 2++ 3++")
 }
