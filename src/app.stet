@@ -4,9 +4,9 @@ import ./generator
 import ./paged_map { PagedMap }
 import ./passage { Outcome, hold_votes }
 import ./puzzle { Puzzle, is_win, the_shelf_wins_nothing }
-import ./route { Route, change_count, first_change, is_change }
-import ./search { is_best_possible }
-import ./work { Win, Work, beats, no_work }
+import ./route { Route, change_count, first_change, is_change, outranks }
+import ./search { is_best_possible, route_to }
+import ./work { Work, beats, no_work }
 
 part proofs/app
 
@@ -96,9 +96,9 @@ pub type App {
 
   // The whip: a goal that's kept is the one that a new search would find. Its words are about that
   // goal, unless nothing is better. While they stand no key searches, so a held one doesn't stall.
-  claim if @visit.goal is some(goal) { is_best_goal(@puzzle, @work.draft, @work.best, goal) }
+  claim if @visit.goal is some(goal) { is_best_goal(@puzzle, @work, goal) }
   claim if @visit.remark is not none {
-    @visit.goal is not none or (@work.best is some(best) and best.score == @best_possible)
+    @visit.goal is not none or @work.has_reached(@best_possible)
   }
   claim every pub method except [next_session, previous_session] {
     if old @visit.remark is not none { search.best_route never called }
@@ -271,57 +271,41 @@ pub fn App.ask_whip(edit self) {
   // What the whip says is true, and advice is always counted.
   claim match @visit.remark {
     some(:nudge(changes, score)) =>
-      is_nearest(@puzzle, @work.draft, @work.best, changes, score) and @work.is_tip_counted
-    some(:nothing_better) =>
-      @work.best is some(best) and best.score == @best_possible and @work.tips == old @work.tips
+      is_nearest(@puzzle, @work, changes, score) and @work.is_tip_counted
+    some(:nothing_better) => @work.has_reached(@best_possible) and @work.tips == old @work.tips
     else => false
   }
 
-  (route, clause) = @consult_whip() else return
+  (goal, clause) = @consult_whip() else return
+  proof the_goal_is_nearest(@puzzle, @work, goal)
   @point_at(clause, @visit.bill)
-  @visit.remark = :nudge(route.changes, route.score)
+  @visit.remark = :nudge(goal.changes, goal.score)
 }
 
 // Makes the first of the changes that the whip advises.
 pub fn App.follow_whip(edit self) {
-  // It makes one change, and that leaves one fewer to make for the same score. So pressing W again
-  // and again beats the best so far in just the number of changes that the whip first named.
+  // Pressing W again and again beats the best so far in just the number of changes that the whip
+  // first named, and with the score that it named.
   claim every changes: Int {
     every score: Int {
-      if is_nearest(@puzzle, old @work.draft, old @work.best, changes, score) {
-        change_count(old @work.draft, @work.draft) == 1
-          and (old @work.is_tip_counted or @work.tips == old @work.tips + 1)
-          and if changes == 1 {
-            @work.best is some(best)
-              and best.draft == @work.draft
-              and best.score == score
-              and @visit.remark is none
-          } else {
-            @work.best == old @work.best
-              and is_nearest(@puzzle, @work.draft, @work.best, changes - 1, score)
-              and @visit.remark is some(:progress(left))
-              and left == changes - 1
-          }
+      if is_nearest(@puzzle, old @work, changes, score) {
+        @is_one_change_nearer(old @work, changes, score)
       }
     }
   }
 
-  (route, clause) = @consult_whip() else return
-  advice = route.draft[clause]
+  (goal, clause) = @consult_whip() else return
   spec before = @work
-  @point_at(clause, advice.bill else @visit.bill)
-  @place(if advice.bill is none { Placement { ..@work.draft[clause], bill: none } } else { advice })
-  proof one_change_nearer(@puzzle, before.draft, before.best, route, clause, @work.draft)
-  prove if route.changes == 1 {
-    @work.best is some(best) and best.draft == @work.draft and best.score == route.score
-  } else {
-    @work.best == before.best
-  }
-
-  if route.changes > 1 {
-    proof the_goal_stays(@puzzle, before.draft, before.best, route, clause, @work.draft)
-    @visit.goal = Route { ..route, changes: route.changes - 1 }
-    @visit.remark = :progress(route.changes - 1)
+  proof the_goal_is_nearest(@puzzle, before, goal)
+  wanted = goal.draft[clause]
+  @point_at(clause, wanted.bill else @visit.bill)
+  @place(if wanted.bill is none { Placement { ..@work.draft[clause], bill: none } } else { wanted })
+  proof one_change_nearer(@puzzle, before, goal, clause, @work.draft)
+  if goal.changes > 1 {
+    rest = Route { ..goal, changes: goal.changes - 1 }
+    proof the_goal_is_nearest(@puzzle, @work, rest)
+    @visit.goal = rest
+    @visit.remark = :progress(rest.changes)
   }
 }
 
@@ -332,33 +316,37 @@ fn App.consult_whip(edit self) -> (Route, ClauseId)? {
     and @work.draft == old @work.draft
     and @work.best == old @work.best
     and @visit.bill == old @visit.bill
-  claim if result is some((route, clause)) {
-    @visit.goal == some(route)
-      and is_best_goal(@puzzle, @work.draft, @work.best, route)
-      and is_change(@work.draft[clause], route.draft[clause])
-      and is_nearest(@puzzle, @work.draft, @work.best, route.changes, route.score)
-      and @work.is_tip_counted
-      and @work.tips == old @work.tips + Int(not old @work.is_tip_counted)
+
+  // The goal is the best there is, and its clause has yet to be changed.
+  claim if result is some((goal, clause)) {
+    @visit.goal == some(goal)
+      and is_best_goal(@puzzle, @work, goal)
+      and is_change(@work.draft[clause], goal.draft[clause])
   } else {
     @visit.remark == some(:nothing_better)
-      and @work.tips == old @work.tips
-      and @work.best is some(best)
-      and best.score == @best_possible
+      and @work.has_reached(@best_possible)
       and every draft: Draft { not beats(@puzzle, draft, @work.best) }
+  }
+
+  // Only advice costs a tip, and only once for each draft.
+  claim if result is not none {
+    @work.is_tip_counted and @work.tips == old @work.tips + Int(not old @work.is_tip_counted)
+  } else {
+    @work.tips == old @work.tips
   }
 
   if @visit.goal is none and @work.score_to_reach() <= @best_possible {
     @visit.goal = search.best_route(@puzzle, @work.draft, @work.score_to_reach())
   }
 
-  route = @visit.goal else {
+  goal = @visit.goal else {
     @visit.remark = :nothing_better
     return none
   }
 
   @work.count_tip()
-  clause = first_change(@work.draft, route.draft) else panic("the draft beats the best so far")
-  (route, clause)
+  clause = first_change(@work.draft, goal.draft) else panic("the draft beats the best so far")
+  (goal, clause)
 }
 
 pub fn App.undo(edit self) {
@@ -420,19 +408,52 @@ spec fn App.is_just_opened(self) -> Bool {
     and @visit.earlier_drafts.is_empty()
 }
 
-// So many changes from mine beat the best with this score. No fewer would do, and as many score no
+// One change has been made, for one tip. If it was the last, the draft is the new best so far.
+// Otherwise there's one fewer to make for the same score, and the whip says so.
+spec fn App.is_one_change_nearer(self, before: Work, changes: Int, score: Int) -> Bool {
+  change_count(before.draft, @work.draft) == 1
+    and (before.is_tip_counted or @work.tips == before.tips + 1)
+    and if changes == 1 {
+      @work.best is some(best)
+        and best.draft == @work.draft
+        and best.score == score
+        and @visit.remark is none
+    } else {
+      @work.best == before.best
+        and is_nearest(@puzzle, @work, changes - 1, score)
+        and @visit.remark is some(:progress(left))
+        and left == changes - 1
+    }
+}
+
+// There are two ways to say that the whip is right. `is_nearest` is its promise to the player, who
+// is told only a number of changes and a score. Several drafts may fit those, so a goal that's kept
+// between keys needs `is_best_goal`, which settles the ties too. `the_goal_is_nearest` proves the
+// first from the second.
+
+// So many changes beat the best so far with this score. No fewer would do, and as many score no
 // more.
-spec fn is_nearest(puzzle: Puzzle, mine: Draft, best: Win?, changes: Int, score: Int) -> Bool {
+spec fn is_nearest(puzzle: Puzzle, work: Work, changes: Int, score: Int) -> Bool {
   any goal: Draft {
-    beats(puzzle, goal, best)
-      and change_count(mine, goal) == changes
+    beats(puzzle, goal, work.best)
+      and change_count(work.draft, goal) == changes
       and hold_votes(puzzle.session, goal).score == score
   }
     and every rival: Draft {
-      if beats(puzzle, rival, best) {
-        change_count(mine, rival) > changes
-          or (change_count(mine, rival) == changes
+      if beats(puzzle, rival, work.best) {
+        change_count(work.draft, rival) > changes
+          or (change_count(work.draft, rival) == changes
             and hold_votes(puzzle.session, rival).score <= score)
       }
+    }
+}
+
+// The goal beats the best so far. No other draft that does is nearer, or as near and ahead on a
+// tie.
+spec fn is_best_goal(puzzle: Puzzle, work: Work, goal: Route) -> Bool {
+  beats(puzzle, goal.draft, work.best)
+    and goal == route_to(puzzle, work.draft, goal.draft)
+    and every rival: Draft {
+      if beats(puzzle, rival, work.best) { not outranks(route_to(puzzle, work.draft, rival), goal) }
     }
 }

@@ -3,6 +3,7 @@ import ./agenda { blank_draft }
 import ./nearby { tidied }
 import ./player { Game, Page }
 import ./samples { written }
+import ./work { Win }
 
 // Each move has a key and a second key, which is the same if it has only one.
 table Move    | key: Str       | other_key: Str {

@@ -67,6 +67,10 @@ pub spec fn Work.keeps_clues_and_tips(self, before: Work) -> Bool {
       or (@draft == before.draft and (before.is_tip_counted or @tips > before.tips)))
 }
 
+pub spec fn Work.has_reached(self, score: Int) -> Bool {
+  @best is some(best) and best.score == score
+}
+
 pub spec fn Work.has_nothing_to_lose(self) -> Bool { @draft == blank_draft and @best is none }
 
 // Claims use this and not the defaults, so that a slip in those is caught.

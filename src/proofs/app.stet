@@ -1,65 +1,40 @@
-// Why each of the whip's changes brings the same goal one change nearer.
+// Why the whip's numbers are true, and each of its changes brings the same goal one change nearer.
 part of app
 
-spec fn is_goal(puzzle: Puzzle, mine: Draft, best: Win?, goal: Route) -> Bool {
-  beats(puzzle, goal.draft, best) and goal == search.route_to(puzzle, mine, goal.draft)
-}
+// The goal's number of changes and its score are the nearest, and no others are.
+proof fn the_goal_is_nearest(puzzle: Puzzle, work: Work, goal: Route) {
+  require is_best_goal(puzzle, work, goal)
 
-// No other draft that beats the best is nearer, or as near and ahead on a tie.
-spec fn is_best_goal(puzzle: Puzzle, mine: Draft, best: Win?, goal: Route) -> Bool {
-  is_goal(puzzle, mine, best, goal) and every rival: Draft {
-    if beats(puzzle, rival, best) {
-      not route.outranks(search.route_to(puzzle, mine, rival), goal)
+  claim is_nearest(puzzle, work, goal.changes, goal.score)
+  claim every changes: Int {
+    every score: Int {
+      if is_nearest(puzzle, work, changes, score) {
+        changes == goal.changes and score == goal.score
+      }
     }
   }
 }
 
-// One change brings no rival more than one nearer, and ties don't depend on the player's draft.
-proof fn the_goal_stays(
-  puzzle: Puzzle,
-  before: Draft,
-  best: Win?,
-  goal: Route,
-  id: ClauseId,
-  after: Draft,
-) {
-  require is_best_goal(puzzle, before, best, goal)
-  require is_change(before[id], goal.draft[id]) and not is_change(after[id], goal.draft[id])
-  require every other in 0..clause_count { other == id or after[other] == before[other] }
+// `draft` is the work's draft, with one clause changed to match the goal.
+proof fn one_change_nearer(puzzle: Puzzle, work: Work, goal: Route, id: ClauseId, draft: Draft) {
+  require is_best_goal(puzzle, work, goal)
+  require is_change(work.draft[id], goal.draft[id]) and not is_change(draft[id], goal.draft[id])
+  require every other in 0..clause_count { other == id or draft[other] == work.draft[other] }
 
-  claim is_best_goal(puzzle, after, best, Route { ..goal, changes: goal.changes - 1 })
+  claim change_count(work.draft, draft) == 1 and goal.changes >= 1
+  claim is_best_goal(puzzle, Work { ..work, draft }, Route { ..goal, changes: goal.changes - 1 })
+  claim beats(puzzle, draft, work.best) == (goal.changes == 1)
+  claim if goal.changes == 1 { hold_votes(puzzle.session, draft).score == goal.score }
 
-  route.one_change(before, after, id, goal.draft)
+  route.no_changes(draft, goal.draft)
+  route.one_change(work.draft, draft, id, goal.draft)
+
+  // One change brings no rival more than one nearer, and ties don't depend on the player's draft.
   prove every rival: Draft {
-    change_count(after, rival) >= change_count(before, rival) - 1
-  }
-}
-
-proof fn one_change_nearer(
-  puzzle: Puzzle,
-  before: Draft,
-  best: Win?,
-  goal: Route,
-  id: ClauseId,
-  after: Draft,
-) {
-  require is_goal(puzzle, before, best, goal)
-    and is_nearest(puzzle, before, best, goal.changes, goal.score)
-  require is_change(before[id], goal.draft[id]) and not is_change(after[id], goal.draft[id])
-  require every other in 0..clause_count { other == id or after[other] == before[other] }
-
-  claim change_count(before, after) == 1 and goal.changes >= 1
-  claim is_nearest(puzzle, after, best, goal.changes - 1, goal.score)
-  claim beats(puzzle, after, best) == (goal.changes == 1)
-  claim if goal.changes == 1 { hold_votes(puzzle.session, after).score == goal.score }
-
-  route.no_changes(after, goal.draft)
-  route.one_change(before, after, id, goal.draft)
-  prove every rival: Draft {
-    change_count(after, rival) >= change_count(before, rival) - 1
+    change_count(draft, rival) >= change_count(work.draft, rival) - 1
   } by {
-    route.one_change(before, after, id, rival)
+    route.one_change(work.draft, draft, id, rival)
   }
 
-  if goal.changes == 1 { the_shelf_wins_nothing(puzzle, after, goal.draft) }
+  if goal.changes == 1 { the_shelf_wins_nothing(puzzle, draft, goal.draft) }
 }
