@@ -179,10 +179,9 @@ fn play_moves(edit game: Game, edit model: Model, puzzle: Puzzle, moves: [(Move,
 fn Model.check(self, game: Game, page: Page, puzzle: Puzzle) {
   expect game.app.work.draft == @draft() and game.app.work.clue_count() == @clues.size
   expect game.app.work.best == @best() and game.app.work.tips == @tips.size
-  expect page.text(22).starts_with("Whip: ") == @is_whip_speaking
+  expect page.status_line().starts_with("Whip: ") == @is_whip_speaking
   expect game.app.puzzle == puzzle and game.app.visit.screen == :drafting
-  expect page.text(2 + @clause, 0, 2) == ">"
-  expect page.text(2 + @clause, 18 + 5 * @bill, 5).starts_with("[")
+  expect page.has_cursor_at(@clause, @bill)
 }
 
 test "b does nothing before any win" {
@@ -197,7 +196,8 @@ test "b brings back the first draft to reach the best score, as one move" {
   _ = game.press("Scj-jjj+")
   mine = written("3 2+ 2 2 1++ 1+ 3+ 1 1++")
   expect game.app.work.draft == mine and game.app.outcome().score == 42
-  expect game.press("b\r").text(2) == "You win! 9 of 9 promises kept, for 42 points, with 9 clues."
+  expect game.press("b\r").headline()
+    == "You win! 9 of 9 promises kept, for 42 points, with 9 clues."
   expect game.app.work.draft == game.app.puzzle.solution
   _ = game.press("\ru")
   expect game.app.work.draft == mine

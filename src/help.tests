@@ -3,10 +3,9 @@ import ./agenda { blank_draft }
 import ./faction { Ballot, Standing }
 import ./player { Game }
 
-// Returns the help's text, without the headings beside it.
 fn rules() -> Text {
   var game = Game(3, blank_draft)
-  game.press("?").block(3, 23, 1 + heading_width, 69)
+  game.press("?").rules()
 }
 
 // These two have no `else`, so a new way to vote, or to hold up a clause, needs a rule too.
@@ -38,8 +37,10 @@ test "the help says why an empty bill falls, though a majority is in the mood fo
 
   // The Lamps backed Bill I and the Bells opposed it, so both columns add up to more than 0.
   [lamps, bells, ..] = page.facts().blocs else panic("the chamber is empty")
-  expect page.text(15, 0, 23) == "Lamps 29 ✓+1" and lamps.after_backing == 1
-  expect page.text(16, 0, 23) == "Bells 24 ✗-2" and bells.after_opposing == 2
-  expect page.text(20) == "Ayes (need 50) ✓66 ✗ 0 ✗ 0 Bill II is empty"
+  expect (page.faction_name(0), lamps.seats, page.ballot(0, 0)) == ("Lamps", 29, "✓+1")
+    and lamps.after_backing == 1
+  expect (page.faction_name(1), bells.seats, page.ballot(1, 0)) == ("Bells", 24, "✗-2")
+    and bells.after_opposing == 2
+  expect page.ayes_line() == "Ayes (need 50) ✓66 ✗ 0 ✗ 0 Bill II is empty"
   expect rules().contains(rule_for_ballot(:nothing_to_enact))
 }

@@ -1,17 +1,18 @@
 // Reads the keys that each screen names, presses them, and checks that they do what it says.
+import extra/tui { Run }
 import ./agenda { BillId }
 import ./app { App, Screen }
 import ./look
-import ./player { Game, Page }
+import ./player { Game, Page, bottom_row }
 import ./samples { written }
 
 // A key or several, and the words beside them.
 data Hint { label: Text, action: Text }
 
 // Labels are in the accent color, on the bottom line and in the help's table.
-fn hints(page: Page, top: Int, end: Int) -> List<Hint> {
+fn hints(rows: [List<Run>]) -> List<Hint> {
   var found = List<Hint>()
-  for row in page.runs[top..end] {
+  for row in rows {
     for at, run in row {
       if run.style == look.accent {
         found.push(Hint { label: run.text.trim(), action: row[at + 1].text.trim() })
@@ -22,11 +23,11 @@ fn hints(page: Page, top: Int, end: Int) -> List<Hint> {
   found
 }
 
-fn bottom_line(page: Page) -> List<Hint> { hints(page, 23, 24) }
+fn bottom_hints(page: Page) -> List<Hint> { hints(page.runs[bottom_row..]) }
 
 fn help_table() -> List<Hint> {
   var game = game_on(:help)
-  hints(game.press(""), 0, 23)
+  hints(game.press("").runs[..bottom_row])
 }
 
 // The cursor is on Bill II and the Eel Farms, which have fair funding and are in the bill that's
@@ -107,7 +108,7 @@ test "each key on a screen's bottom line does there what the line says" {
   (screen, count) =
     each((Screen.help, 2), (Screen.drafting, 8), (Screen.results, 5), (Screen.solution, 5))
   var game = game_on(screen)
-  named = bottom_line(game.press(""))
+  named = bottom_hints(game.press(""))
   expect game.app.visit.screen == screen and named.size == count
   for hint in named { check_hint(screen, hint) }
 }
@@ -115,7 +116,7 @@ test "each key on a screen's bottom line does there what the line says" {
 test "so does each key that the question about quitting names" {
   screen = each(Screen.all)
   var game = game_on(screen)
-  named = bottom_line(game.press("q"))
+  named = bottom_hints(game.press("q"))
   expect named.size == 2
   for hint in named { check_hint(screen, hint, lead_in: "q") }
 }
@@ -133,34 +134,34 @@ fn key_for(named: [Hint], action: Str) -> Text {
 test "the key that the drafting screen names for undo takes back a move" {
   var game = game_on(:drafting)
   before = game.app.work.draft
-  _ = game.press(key_for(bottom_line(game.press("3")), "undo"))
+  _ = game.press(key_for(bottom_hints(game.press("3")), "undo"))
   expect game.app.work.draft == before
 }
 
 test "the key that the results name for the next session deals it" {
   var game = game_on(:results)
-  key = key_for(bottom_line(game.press("")), "next session")
-  expect game.press(key).text(0).starts_with("BUNDLE THE BILLS #3 ")
+  key = key_for(bottom_hints(game.press("")), "next session")
+  expect game.press(key).title_bar().starts_with("BUNDLE THE BILLS #3 ")
 }
 
 test "the key that the help names for the solution shows it, and the key named there copies it" {
   var game = game_on(:drafting)
   page = game.press(key_for(help_table(), "show the clerk's solution"))
-  expect page.text(2).starts_with("The clerk saves the day")
-  _ = game.press(key_for(bottom_line(page), "copy to my table"))
+  expect page.headline().starts_with("The clerk saves the day")
+  _ = game.press(key_for(bottom_hints(page), "copy to my table"))
   expect game.app.work.draft == written("3 2++ 2 2 1+ 1+ 3+ 1 1++")
 }
 
 test "the key that a winning draft's line names calls the vote" {
   var game = game_on(:drafting)
-  line = game.press("Sc").text(22)
+  line = game.press("Sc").status_line()
   [_, _, _, "Press", label, "to", "call", ..] = line.words().list() else panic("it says {line}")
-  expect game.press(keys_named(label)[0]).text(2).starts_with("You win!")
+  expect game.press(keys_named(label)[0]).headline().starts_with("You win!")
 }
 
 test "the key that the whip's nudge names makes the whip's change" {
   var game = game_on(:drafting)
-  line = game.press(key_for(bottom_line(game.press("")), "whip")).text(22)
+  line = game.press(key_for(bottom_hints(game.press("")), "whip")).status_line()
   label = line.cut_text(", or press ").1 else panic("it says {line}")
   var promised = copy game.app
   promised.follow_whip()

@@ -34,19 +34,103 @@ pub fn Game.resize(edit self, size: (Int, Int)) { @session.resize(size) }
 
 pub fn Game.has_quit(self) -> Bool { @session.has_quit() }
 
+// Where things are on the screen. Every screen has the first two.
+pub const title_row = 0
+pub const bottom_row = 23
+
+// The drafting screen.
+const headings_row = 1
+const first_clause_row = 2
+const backing_row = 11
+const opposing_row = 12
+const reasons_heading_row = 14
+const first_faction_row = 15
+const ayes_row = 20
+const status_row = 22
+
+// The results, and the solution's screen.
+pub const headline_row = 2
+const best_scores_row = 3
+pub const first_floor_row = 4
+const counts_row = 9
+const first_report_row = 11
+
+// The help.
+const first_rule_row = 3
+
 pub type Page { lines: List<List<Char>>, pub runs: List<List<Run>> }
 
+pub fn Page.title_bar(self) -> Text { @text(title_row) }
+
+// This keeps its spaces, since two of them come between one key and the next.
+pub fn Page.bottom_line(self) -> Text { @runs[bottom_row].map(run => run.text).join("").trim() }
+
+pub fn Page.clause_line(self, id: Int) -> Text { @text(first_clause_row + id) }
+
+pub fn Page.fate(self, id: Int) -> Text { @text(first_clause_row + id, 72, 8) }
+
+pub fn Page.has_cursor_at(self, id: Int, bill: Int) -> Bool {
+  row = first_clause_row + id
+  @text(row, 0, 2) == ">" and @under_bill(row, bill).starts_with("[")
+}
+
+pub fn Page.reasons_heading(self) -> Text { @beside_bills(reasons_heading_row) }
+
+pub fn Page.faction_name(self, id: Int) -> Text { @text(first_faction_row + id, 0, 12) }
+
+pub fn Page.ballot(self, id: Int, bill: Int) -> Text { @under_bill(first_faction_row + id, bill) }
+
+pub fn Page.reasons(self, id: Int) -> Text { @beside_bills(first_faction_row + id) }
+
+// The line under the factions, and its three parts.
+pub fn Page.ayes_line(self) -> Text { @text(ayes_row) }
+
+pub fn Page.ayes_needed(self) -> Text { @text(ayes_row, 0, 18) }
+
+pub fn Page.ayes(self, bill: Int) -> Text { @under_bill(ayes_row, bill) }
+
+pub fn Page.verdict(self) -> Text { @beside_bills(ayes_row) }
+
+// The line above the keys, which is where the whip speaks.
+pub fn Page.status_line(self) -> Text { @text(status_row) }
+
+pub fn Page.headline(self) -> Text { @text(headline_row) }
+
+pub fn Page.best_scores(self) -> Text { @text(best_scores_row) }
+
+// The members as they voted on one bill, around its count.
+pub fn Page.floor(self, bill: Int) -> Text {
+  @block(first_floor_row, counts_row + 1, 1 + 26 * bill, 26)
+}
+
+// The three bills' counts, as in "51-48 62-37 70-29".
+pub fn Page.counts(self) -> Text {
+  @text(counts_row).words().filter(word => word.has('-')).join(" ")
+}
+
+// All that the results say under one bill's floor.
+pub fn Page.report(self, bill: Int) -> Text {
+  @block(first_report_row, bottom_row, 1 + 26 * bill, 26)
+}
+
+// The help's text, without the headings beside it.
+pub fn Page.rules(self) -> Text { @block(first_rule_row, bottom_row, 11, 69) }
+
+fn Page.under_bill(self, row: Int, bill: Int) -> Text { @text(row, 18 + 5 * bill, 5) }
+
+fn Page.beside_bills(self, row: Int) -> Text { @text(row, 35, 45) }
+
 // Reads a part of one row. Each run of spaces is read as one, and those at the ends are dropped.
-pub fn Page.text(self, row: Int, column: Int = 0, width: Int = 80) -> Text {
+fn Page.text(self, row: Int, column: Int = 0, width: Int = 80) -> Text {
   @lines[row][column..column + width].map(char => "{char}").join("").words().list().join(" ")
 }
 
 // Reads the same part of several rows, as one line.
-pub fn Page.block(self, top: Int, end: Int, column: Int, width: Int) -> Text {
+fn Page.block(self, top: Int, end: Int, column: Int, width: Int) -> Text {
   List.filled_by(end - top, at => @text(top + at, column, width)).join(" ").trim()
 }
 
-pub fn Page.number(self, row: Int, column: Int, width: Int) -> Int {
+fn Page.number(self, row: Int, column: Int, width: Int) -> Int {
   text = @text(row, column, width)
   if text == "·" { 0 } else { text.to_int() else panic("{text} isn't a number") }
 }
@@ -69,14 +153,14 @@ pub data Bloc { name: Text, seats: Int, after_backing: Int, after_opposing: Int 
 
 pub fn Page.facts(self) -> Facts {
   blocs = List.filled_by(5, id => Bloc {
-    name: @text(1, 42 + 6 * id, 6),
-    seats: @number(15 + id, 12, 6),
-    after_backing: @number(11, 42 + 6 * id, 6),
-    after_opposing: @number(12, 42 + 6 * id, 6),
+    name: @text(headings_row, 42 + 6 * id, 6),
+    seats: @number(first_faction_row + id, 12, 6),
+    after_backing: @number(backing_row, 42 + 6 * id, 6),
+    after_opposing: @number(opposing_row, 42 + 6 * id, 6),
   })
 
   Facts {
-    promises: List.filled_by(9, id => @promise(2 + id)),
+    promises: List.filled_by(9, id => @promise(first_clause_row + id)),
     blocs,
     budget: @limit_on("Spent"),
     target: @limit_on("Score"),
@@ -84,7 +168,7 @@ pub fn Page.facts(self) -> Facts {
 }
 
 fn Page.promise(self, row: Int) -> Promise {
-  slots = List.filled_by(3, bill => "$".repeat(@text(row, 18 + 5 * bill, 5).count("$")))
+  slots = List.filled_by(3, bill => "$".repeat(@under_bill(row, bill).count("$")))
   Promise {
     title: @text(row, 2, 10),
     needs: @text(row, 12, 6),
@@ -102,7 +186,7 @@ fn Page.feeling(self, row: Int, column: Int) -> Int? {
 
 // Reads 40 from "Spent 6/40" in the title bar.
 fn Page.limit_on(self, word: Str) -> Int {
-  bar = @text(0)
+  bar = @title_bar()
   words = bar.words().list()
   at = words.find(word) else panic("the title bar has no {word}")
   words[at + 1].cut('/').1?.to_int() else panic("{word} has no limit")

@@ -1,7 +1,7 @@
 // Presses q, and answers the question that it asks.
 import random
 import ./agenda { blank_draft }
-import ./player { Game }
+import ./player { Game, bottom_row }
 import ./samples { written }
 
 // Ways to change a draft, and to go elsewhere. Each begins and ends on the drafting screen.
@@ -63,9 +63,8 @@ test "q asks on the bottom line of any screen, and n or Esc brings that screen b
   before = game.press("1\rn" + each("", "?", "\r", "S", "jlw", "W", "Sc"))
   app = game.app
   asked = game.press("q")
-  expect asked.runs[..23] == before.runs[..23]
-  expect asked.runs[23].map(run => run.text).join("").trim()
-    == "Quit and lose every draft?  y quit  n keep playing"
+  expect asked.runs[..bottom_row] == before.runs[..bottom_row]
+  expect asked.bottom_line() == "Quit and lose every draft?  y quit  n keep playing"
   expect game.press(each("n", "\x1b")).runs == before.runs
   expect game.app == app and not game.has_quit()
 }
@@ -118,13 +117,14 @@ test "the whip's words stand above the question, and its key works again once I'
   var game = Game(19, blank_draft)
   asked = game.press("Wwq")
   app = game.app
-  expect asked.text(22) == "Whip: 7 changes would win with 49. Look at the Bathhouses, or press W."
-  expect asked.text(23).starts_with("Quit and lose every draft?")
+  expect asked.status_line()
+    == "Whip: 7 changes would win with 49. Look at the Bathhouses, or press W."
+  expect asked.bottom_line().starts_with("Quit and lose every draft?")
   expect game.press("W\r").runs == asked.runs and game.app == app
 
   game.resize((80, 23))
   _ = game.press("yn")
   game.resize((80, 24))
   expect game.press("").runs == asked.runs and not game.has_quit()
-  expect game.press("nW").text(22) == "Whip: Bathhouses to Bill II, fair. 6 changes to go."
+  expect game.press("nW").status_line() == "Whip: Bathhouses to Bill II, fair. 6 changes to go."
 }

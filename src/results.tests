@@ -1,6 +1,6 @@
 import ./agenda { Draft, blank_draft }
 import ./generator
-import ./player { Game }
+import ./player { Game, headline_row }
 import ./samples { written }
 
 test "a win counts the clues taken, even if undone, and is mine even with all nine" {
@@ -10,7 +10,7 @@ test "a win counts the clues taken, even if undone, and is mine even with all ni
     (9, "You win! 9 of 9 promises kept, for 48 points, with 9 clues."),
   )
   var game = Game(3, generator.deal(3).solution)
-  expect game.press("0cuuj".repeat(clues) + "\r").text(2) == said
+  expect game.press("0cuuj".repeat(clues) + "\r").headline() == said
 }
 
 test help_taken {
@@ -23,31 +23,36 @@ test help_taken {
 
 test "my own win is still mine after I've copied the solution and undone that" {
   var game = Game(2, written("3 3+ 2 1 1++ 1 3++ 3+ 1++"))
-  expect game.press("\r").text(2) == "You win! 9 of 9 promises kept, for 43 points, with no clues."
-  expect game.press("S").text(2) == "The clerk saves the day: 9 of 9 promises kept, for 42 points."
-  expect game.press("cu\r").text(2) == "You win! 9 of 9 promises kept, for 43 points, with 9 clues."
+  expect game.press("\r").headline()
+    == "You win! 9 of 9 promises kept, for 43 points, with no clues."
+  expect game.press("S").headline()
+    == "The clerk saves the day: 9 of 9 promises kept, for 42 points."
+  expect game.press("cu\r").headline()
+    == "You win! 9 of 9 promises kept, for 43 points, with 9 clues."
 }
 
 test "the clerk's draft is my win if I find it with no clue" {
   var game = Game(2, written("3 2++ 2 2 1+ 1+ 3+ 1 1++"))
   expect game.app.work.draft == game.app.puzzle.solution
-  expect game.press("\r").text(2) == "You win! 9 of 9 promises kept, for 42 points, with no clues."
+  expect game.press("\r").headline()
+    == "You win! 9 of 9 promises kept, for 42 points, with no clues."
 }
 
 test "and it's still my win after I've looked at the solution" {
   var game = Game(2, written("3 2++ 2 2 1+ 1+ 3+ 1 1++"))
-  expect game.press("\rS\r\r").text(2)
+  expect game.press("\rS\r\r").headline()
     == "You win! 9 of 9 promises kept, for 42 points, with 9 clues."
 }
 
 test "a copy of the solution is my win too" {
   var game = Game(2, written("2 3+ 2 1 1++ 3 3++ 3++ 1++"))
-  expect game.press("Sc\r").text(2) == "You win! 9 of 9 promises kept, for 42 points, with 9 clues."
+  expect game.press("Sc\r").headline()
+    == "You win! 9 of 9 promises kept, for 42 points, with 9 clues."
 }
 
 test "the clerk gets no credit for a draft that loses" {
   var game = Game(3, blank_draft)
-  expect game.press("Scu\r").text(2).starts_with("Not yet: 0 of 9")
+  expect game.press("Scu\r").headline().starts_with("Not yet: 0 of 9")
 }
 
 test "the headline is green for a win, and not for the score alone" {
@@ -55,7 +60,7 @@ test "the headline is green for a win, and not for the score alone" {
   (keys, color) =
     each(("1j1j2+j1j3j3+j1+j3j2++", Color.green), ("1++j1+j2+j1+j2+j2j1j2j2", Color.red))
   var game = Game(3, blank_draft)
-  headline = game.press("{keys}\r").runs[2].filter(run => not run.text.is_blank())
+  headline = game.press("{keys}\r").runs[headline_row].filter(run => not run.text.is_blank())
   expect headline.map(run => run.style.color) == [color]
 }
 
@@ -75,10 +80,10 @@ test "a faction's members are drawn in its color, as it voted" (number: u32, dra
 
 test "the results give the best so far and the best possible, whether the draft wins or not" {
   var game = Game(2, blank_draft)
-  expect game.press("\r").text(3) == "Best so far: none. Best possible: 43."
-  expect game.press("Sc\r").text(3) == "Best so far: 42. Best possible: 43."
+  expect game.press("\r").best_scores() == "Best so far: none. Best possible: 43."
+  expect game.press("Sc\r").best_scores() == "Best so far: 42. Best possible: 43."
   page = game.press("\ru\r")
-  expect page.text(2).starts_with("Not yet")
-    and page.text(3) == "Best so far: 42. Best possible: 43."
-  expect game.press("n\r").text(3) == "Best so far: none. Best possible: 49."
+  expect page.headline().starts_with("Not yet")
+    and page.best_scores() == "Best so far: 42. Best possible: 43."
+  expect game.press("n\r").best_scores() == "Best so far: none. Best possible: 49."
 }

@@ -55,40 +55,47 @@ test "three majorities win at the target, even with a promise broken" {
 test "a bill of one stuck clause falls, and no temper remembers it" {
   var game = Game(2, written("3 3+ 2 1 1++ 3 3++ 3++ 1++"))
   page = game.press("l")
-  expect page.text(0).ends_with("Score 41/40 Majorities 2/3 Spent 27/28")
-  expect page.text(4).starts_with("Colleges") and page.text(4).ends_with("stuck")
-  expect ballots(page, 1) == "· · · · ·" and page.block(15, 20, 35, 45) == ""
+  expect page.title_bar().ends_with("Score 41/40 Majorities 2/3 Spent 27/28")
+  expect page.clause_line(2).starts_with("Colleges") and page.clause_line(2).ends_with("stuck")
+  expect ballots(page, 1) == "· · · · ·" and gives_no_reasons(page)
   expect ballots(page, 2) == "veto ✓+1 ✓+4 veto ✓+10"
-  expect page.text(20) == "Ayes (need 50) ✓66 ✗ 0 ✓55 Bill II would enact nothing"
-  expect game.press("\r").text(2) == "Not yet: 8 of 9 promises kept, but all three bills must pass."
+  expect page.ayes_line() == "Ayes (need 50) ✓66 ✗ 0 ✓55 Bill II would enact nothing"
+  expect game.press("\r").headline()
+    == "Not yet: 8 of 9 promises kept, but all three bills must pass."
 }
 
 test "so does a bill of one unpaid clause" {
   var game = Game(2, written("0 0 2++ 3++ 0 1++ 1++ 1++ 0"))
   page = game.press("ll")
-  expect page.text(0).ends_with("Score 25/40 Majorities 2/3 Spent 24/28")
-  expect page.text(5).starts_with("Dovecotes") and page.text(5).ends_with("unpaid")
-  expect page.text(20) == "Ayes (need 50) ✓60 ✓84 ✗ 0 Bill III would enact nothing"
+  expect page.title_bar().ends_with("Score 25/40 Majorities 2/3 Spent 24/28")
+  expect page.clause_line(3).starts_with("Dovecotes") and page.clause_line(3).ends_with("unpaid")
+  expect page.ayes_line() == "Ayes (need 50) ✓60 ✓84 ✗ 0 Bill III would enact nothing"
 }
 
 test "nobody vetoes a bill that would enact nothing, and it isn't called empty" {
   var game = Game(2, written("1 0 0 0 0 0 0 0 0"))
   page = game.press("")
-  expect page.facts().promises[0].feelings[0] is none and page.text(2).ends_with("stuck")
-  expect ballots(page, 0) == "· · · · ·" and page.block(15, 20, 35, 45) == ""
-  expect page.text(20, 35, 45) == "Bill I would enact nothing"
-  expect game.press("l").text(20, 35, 45) == "Bill II is empty"
+  expect page.facts().promises[0].feelings[0] is none and page.clause_line(0).ends_with("stuck")
+  expect ballots(page, 0) == "· · · · ·" and gives_no_reasons(page)
+  expect page.verdict() == "Bill I would enact nothing"
+  expect game.press("l").verdict() == "Bill II is empty"
 }
 
 test "a stuck deal breaker counts beside a clause that would take effect" {
   var game = Game(2, written("1 0 0 0 0 0 1 0 0"))
   page = game.press("")
-  expect page.text(2).ends_with("stuck") and ballots(page, 0) == "veto ✗ 0 ✓+2 ✗ 0 ✗ 0"
-  expect page.text(20, 35, 45) == "Bill I falls, 22 to 77"
+  expect page.clause_line(0).ends_with("stuck") and ballots(page, 0) == "veto ✗ 0 ✓+2 ✗ 0 ✗ 0"
+  expect page.verdict() == "Bill I falls, 22 to 77"
 }
 
 // Reads the five factions' votes on one bill.
-fn ballots(page: Page, bill: Int) -> Text { page.block(15, 20, 18 + 5 * bill, 5) }
+fn ballots(page: Page, bill: Int) -> Text {
+  List.filled_by(5, id => page.ballot(id, bill)).join(" ")
+}
+
+fn gives_no_reasons(page: Page) -> Bool {
+  every id in 0..5 { page.reasons(id) == "" }
+}
 
 // This is why `a_better_offer_keeps_a_vote` compares two bills after the same history.
 test "a liked clause can lose a vote, if it's taken from an earlier bill" {
@@ -110,12 +117,13 @@ fn check_screens(number: u32, draft: Draft) -> Recount {
   total = recount(facts)
   title_bar = "BUNDLE THE BILLS #{number} Score {total.score}/{facts.target} "
     + "Majorities {total.majorities()}/3 Spent {total.spent}/{facts.budget}"
-  expect page.text(0) == title_bar
-  expect page.text(20, 0, 18) == "Ayes (need 50)" and facts.blocs.sum(bloc => bloc.seats) == 99
+  expect page.title_bar() == title_bar
+  expect page.ayes_needed() == "Ayes (need 50)" and facts.blocs.sum(bloc => bloc.seats) == 99
 
   for id in 0..9 {
-    expect page.text(2 + id, 72, 8) == total.fates[id]
-    expect game.press("").text(22) == status_line(facts, total, draft, id, game.app.best_possible)
+    expect page.fate(id) == total.fates[id]
+    expect game.press("").status_line()
+      == status_line(facts, total, draft, id, game.app.best_possible)
     _ = game.press("j")
   }
 
@@ -125,7 +133,7 @@ fn check_screens(number: u32, draft: Draft) -> Recount {
   }
 
   results = game.press("\r")
-  expect results.text(0) == title_bar and results.text(2) == headline(facts, total)
+  expect results.title_bar() == title_bar and results.headline() == headline(facts, total)
   for bill in 0..3 { check_report(results, facts, total, bill) }
 
   total
@@ -157,21 +165,20 @@ fn status_line(facts: Facts, total: Recount, draft: Draft, id: Int, best_possibl
 // The cursor has to be on this bill.
 fn check_votes(page: Page, facts: Facts, total: Recount, bill: Int) {
   count = total.bills[bill]
-  column = 18 + 5 * bill
-  expect page.text(14, 35, 45) == "Their reasons on Bill {numerals[bill]}"
+  expect page.reasons_heading() == "Their reasons on Bill {numerals[bill]}"
   for at, bloc in facts.blocs {
-    expect page.text(15 + at, 0, 12) == bloc.name
-    expect page.text(15 + at, column, 5).replace(" ", "") == match count.votes[at] {
+    expect page.faction_name(at) == bloc.name
+    expect page.ballot(at, bill).replace(" ", "") == match count.votes[at] {
       :nothing_to_vote_on => "·"
       :veto => "veto"
       :opinion(sum) => "{tick(sum > 0)}{signed(sum)}"
     }
 
-    expect page.text(15 + at, 35, 45) == reasons(facts, total, bill, at)
+    expect page.reasons(at) == reasons(facts, total, bill, at)
   }
 
-  expect page.text(20, column, 5).replace(" ", "") == "{tick(count.ayes >= 50)}{count.ayes}"
-  expect page.text(20, 35, 45) == "Bill {numerals[bill]} {verdict(total, bill)}"
+  expect page.ayes(bill).replace(" ", "") == "{tick(count.ayes >= 50)}{count.ayes}"
+  expect page.verdict() == "Bill {numerals[bill]} {verdict(total, bill)}"
 }
 
 fn reasons(facts: Facts, total: Recount, bill: Int, at: Int) -> Text {
@@ -248,7 +255,7 @@ fn headline(facts: Facts, total: Recount) -> Text {
 // Checks one of the three columns of the results.
 fn check_report(page: Page, facts: Facts, total: Recount, bill: Int) {
   count = total.bills[bill]
-  floor = page.block(4, 10, 1 + 26 * bill, 26)
+  floor = page.floor(bill)
   expect floor.count("●") == count.ayes and floor.count("·") == count.noes
   expect floor.contains(" {count.ayes}-{count.noes} ")
 
@@ -260,7 +267,7 @@ fn check_report(page: Page, facts: Facts, total: Recount, bill: Int) {
     lines.push("{promise.title} {promise.coins} {gain}")
   }
 
-  expect page.block(11, 23, 1 + 26 * bill, 26) == lines.join(" ")
+  expect page.report(bill) == lines.join(" ")
 }
 
 fn tick(is_aye: Bool) -> Str {

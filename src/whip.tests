@@ -10,8 +10,8 @@ test "w points at the whip's clause, in the same column, and leaves the draft al
   mine = written("3 3+ 2 1 1++ 3 3++ 3++ 1++")
   var game = Game(2, mine)
   page = game.press("jjjllw")
-  expect page.text(22) == "Whip: 1 change would win with 41. Look at the Airships, or press W."
-  expect page.text(2).starts_with("> Airships")
+  expect page.status_line() == "Whip: 1 change would win with 41. Look at the Airships, or press W."
+  expect page.clause_line(0).starts_with("> Airships")
     and game.app.visit.bill == 2
     and game.app.work.draft == mine
 }
@@ -35,20 +35,20 @@ test "the whip's words stay until the draft, the cursor or the screen changes" {
     ("Sc", false),
   )
   var game = Game(2, blank_draft)
-  said = game.press("Scw").text(22)
+  said = game.press("Scw").status_line()
   expect said == "Whip: 3 changes would win with 43. Look at the Bathhouses, or press W."
-  line = game.press(keys).text(22)
+  line = game.press(keys).status_line()
   expect if do_they_stay { line == said } else { not line.starts_with("Whip") }
 }
 
 test "a win's line comes back once the whip's words have gone" {
   var game = Game(2, blank_draft)
-  expect game.press("Scwj").text(22) == win_line
+  expect game.press("Scwj").status_line() == win_line
 }
 
 test "if nothing is better, the whip only says so" {
   var game = Game(19, blank_draft)
-  expect game.press("Scujl" + each("w", "W")).text(22) == "Whip: 51 is the best possible."
+  expect game.press("Scujl" + each("w", "W")).status_line() == "Whip: 51 is the best possible."
   expect game.app.work.draft == blank_draft
     and game.app.visit.clause == 1
     and game.app.visit.bill == 1
@@ -57,13 +57,13 @@ test "if nothing is better, the whip only says so" {
 test "W makes one change, and the cursor goes to the clause and its bill" {
   var game = Game(2, blank_draft)
   page = game.press("ScW")
-  expect page.text(22) == "Whip: Bathhouses to Bill II, fair. 2 changes to go."
-  expect page.text(3).starts_with("> Bathhouses I · [$$ ] ·")
+  expect page.status_line() == "Whip: Bathhouses to Bill II, fair. 2 changes to go."
+  expect page.clause_line(1).starts_with("> Bathhouses I · [$$ ] ·")
   expect game.app.work.draft == written("3 2+ 2 2 1+ 1+ 3+ 1 1++")
-  expect game.press("j").text(22) == win_line
+  expect game.press("j").status_line() == win_line
 
   // After the last change, the line for a win shows instead.
-  expect game.press("WW").text(22) == best_line
+  expect game.press("WW").status_line() == best_line
   expect game.app.work.draft == written("3 2+ 2 2 1++ 1+ 2++ 1 1++")
 }
 
@@ -71,23 +71,23 @@ test "a clause that W shelves keeps its funding, and the cursor its column" {
   funding = each("", "++")
   mine = written("1{funding} 2+ 0 1 1++ 2 2++ 3++ 1++")
   var game = Game(2, mine)
-  expect game.press("jllW").text(22) == "Whip: Airships to the shelf. 1 change to go."
+  expect game.press("jllW").status_line() == "Whip: Airships to the shelf. 1 change to go."
   expect game.app.visit.clause == 0 and game.app.visit.bill == 2
-  expect game.press("W").text(22) == win_line and game.app.outcome().score == 41
+  expect game.press("W").status_line() == win_line and game.app.outcome().score == 41
   expect game.app.work.draft == written("0{funding} 2+ 3 1 1++ 2 2++ 3++ 1++")
 
   // Each W is one move, and undoing it doesn't lower the best so far.
   page = game.press("uu\r")
-  expect game.app.work.draft == mine and page.text(2).starts_with("Not yet")
-  expect page.text(3) == "Best so far: 41. Best possible: 43."
-  expect game.press("n\r").text(3) == "Best so far: none. Best possible: 49."
+  expect game.app.work.draft == mine and page.headline().starts_with("Not yet")
+  expect page.best_scores() == "Best so far: 41. Best possible: 43."
+  expect game.press("n\r").best_scores() == "Best so far: none. Best possible: 49."
 }
 
 test "the whip can start from nothing, in a session with eleven million wins" {
   var game = Game(75, blank_draft)
-  expect game.press("w").text(22)
+  expect game.press("w").status_line()
     == "Whip: 8 changes would win with 44. Look at the Apiaries, or press W."
-  expect game.press("WWWWWWWW\r").text(3) == "Best so far: 44. Best possible: 48."
+  expect game.press("WWWWWWWW\r").best_scores() == "Best so far: 44. Best possible: 48."
   expect game.app.work.draft == written("2 0 1 2++ 1 1++ 1++ 3++ 1++")
 }
 
@@ -96,53 +96,54 @@ test "W does just what the whip named, each time, until the best possible" (
   draft: Draft,
 ) {
   var game = Game(number, draft)
-  while game.press("w").text(22).words().list() is [_, count, _, "would", _, _, score, ..] {
+  while game.press("w").status_line().words().list() is [_, count, _, "would", _, _, score, ..] {
     before = game.app.work.best
     for left in reverse 1..(count.to_int() else panic("{count} isn't a number")) {
-      expect game.press("W").text(22).contains(". {left} change") and game.app.work.best == before
+      expect game.press("W").status_line().contains(". {left} change")
+        and game.app.work.best == before
     }
 
-    expect game.press("W").text(22).starts_with("This draft wins")
+    expect game.press("W").status_line().starts_with("This draft wins")
     outcome = game.app.outcome()
     expect is_win(outcome, game.app.puzzle.target) and "{outcome.score}." == score
     expect outcome.score > (before?.score else 0)
   }
 
-  expect game.press("W").text(22) == "Whip: {game.app.outcome().score} is the best possible."
-  expect game.press("??").text(22) == best_line
+  expect game.press("W").status_line() == "Whip: {game.app.outcome().score} is the best possible."
+  expect game.press("??").status_line() == best_line
 }
 
 test "a nudge and the change that follows it are one tip, and being told of nothing better is none" {
   var game = Game(2, written("3 3+ 2 1 1++ 3 3++ 3++ 1++"))
-  expect game.press("\r").text(3) == "Best so far: none. Best possible: 43."
-  expect game.press("\rwwW").text(22) == win_line and game.app.visit.bill == 1
+  expect game.press("\r").best_scores() == "Best so far: none. Best possible: 43."
+  expect game.press("\rwwW").status_line() == win_line and game.app.visit.bill == 1
   expect game.app.work.draft == written("2 3+ 2 1 1++ 3 3++ 3++ 1++")
   var page = game.press("\r")
-  expect page.text(2) == "You win! 8 of 9 promises kept, for 41 points, with 1 tip."
-  expect page.text(3) == "Best so far: 41. Best possible: 43."
+  expect page.headline() == "You win! 8 of 9 promises kept, for 41 points, with 1 tip."
+  expect page.best_scores() == "Best so far: 41. Best possible: 43."
 
   page = game.press("\rW")
-  expect page.text(22) == "Whip: Bathhouses to Bill II, lean. 1 change to go."
-  expect page.text(0).contains("Score 33/")
-  expect game.press("W").text(22) == best_line
+  expect page.status_line() == "Whip: Bathhouses to Bill II, lean. 1 change to go."
+  expect page.title_bar().contains("Score 33/")
+  expect game.press("W").status_line() == best_line
   expect game.app.work.draft == written("2 2 2 1 1++ 1 3++ 3++ 1++")
-  expect game.press("w").text(22) == "Whip: 43 is the best possible."
-  expect game.press("\r").text(2) == "You win! 9 of 9 promises kept, for 43 points, with 3 tips."
+  expect game.press("w").status_line() == "Whip: 43 is the best possible."
+  expect game.press("\r").headline() == "You win! 9 of 9 promises kept, for 43 points, with 3 tips."
 }
 
 test "a win counts both clues and tips" {
   var game = Game(2, blank_draft)
-  expect game.press("ScwWjWW\r").text(2)
+  expect game.press("ScwWjWW\r").headline()
     == "You win! 9 of 9 promises kept, for 43 points, with 9 clues and 3 tips."
 }
 
 test "the whip's draft is the player's win, and so is the clerk's when b brings it back" {
   var game = Game(2, blank_draft)
   mine = written("3 2+ 2 2 1++ 1+ 3+ 1 1++")
-  expect game.press("ScWW\r").text(2)
+  expect game.press("ScWW\r").headline()
     == "You win! 9 of 9 promises kept, for 42 points, with 9 clues and 2 tips."
   expect game.app.work.draft == mine
-  expect game.press("\rb\r").text(2)
+  expect game.press("\rb\r").headline()
     == "You win! 9 of 9 promises kept, for 42 points, with 9 clues and 2 tips."
   expect game.app.work.draft == game.app.puzzle.solution
   _ = game.press("\ru")
@@ -151,23 +152,23 @@ test "the whip's draft is the player's win, and so is the clerk's when b brings 
 
 test "the whip wins session 3 in eight tips, and reaches the best possible in two more" {
   var game = Game(3, blank_draft)
-  expect game.press("w").text(22)
+  expect game.press("w").status_line()
     == "Whip: 8 changes would win with 48. Look at the Apiaries, or press W."
-  expect game.press("WWWWWWWW\r").text(2)
+  expect game.press("WWWWWWWW\r").headline()
     == "You win! 8 of 9 promises kept, for 48 points, with 8 tips."
   expect game.app.work.draft == written("1+ 1 2 1++ 2+ 3++ 1++ 0 3++")
-  expect game.press("\rWW").text(22) == best_line and game.app.outcome().score == 49
+  expect game.press("\rWW").status_line() == best_line and game.app.outcome().score == 49
   expect game.app.work.draft == written("1+ 1 2 1++ 2+ 3 1++ 2 3++")
 }
 
 test "the whip's goal follows my own move, and my undoing it" {
   var game = Game(19, blank_draft)
   first = "Whip: 8 changes would win with 49. Look at the Almshouses, or press W."
-  expect game.press("w").text(22) == first
-  expect game.press("3w").text(22)
+  expect game.press("w").status_line() == first
+  expect game.press("3w").status_line()
     == "Whip: 7 changes would win with 49. Look at the Bathhouses, or press W."
-  expect game.press("uw").text(22) == first
-  expect game.press("WWWWWWWW\r").text(2)
+  expect game.press("uw").status_line() == first
+  expect game.press("WWWWWWWW\r").headline()
     == "You win! 8 of 9 promises kept, for 49 points, with 10 tips."
   expect game.app.work.draft == written("1 2+ 0 1+ 2 1 3++ 3++ 1++")
 }
@@ -182,9 +183,9 @@ test "asking again is free until the draft changes, and undoing uncounts nothing
 
 test "sixty presses of w are one tip, and sixty of W stop at the best possible" {
   var game = Game(1656301, written("2 1 3 0+ 1 3+ 0++ 1+ 1+"))
-  expect game.press("w".repeat(60)).text(22)
+  expect game.press("w".repeat(60)).status_line()
     == "Whip: 9 changes would win with 51. Look at the Aqueducts, or press W."
-  expect game.press("?\r" + "W".repeat(60) + "\r").text(2)
+  expect game.press("?\r" + "W".repeat(60) + "\r").headline()
     == "You win! 9 of 9 promises kept, for 51 points, with 9 tips."
   expect game.app.work.draft == written("1 2 2+ 3+ 2++ 1 2++ 2++ 3++")
 }
