@@ -2,6 +2,7 @@
 import ./agenda { blank_draft }
 import ./faction { Ballot, Standing }
 import ./player { Game }
+import ./samples { written }
 
 fn rules() -> Text {
   var game = Game(3, blank_draft)
@@ -32,8 +33,8 @@ test "and for all that can change what a clause is worth to it" (standing: Stand
 }
 
 test "the help says why an empty bill falls, though a majority is in the mood for it" {
-  var game = Game(2, blank_draft)
-  page = game.press("jjj1j1++jjjj1++l")
+  var game = Game(2, written("0 0 0 1 1++ 0 0 0 1++"))
+  page = game.press("l")
 
   // The Lamps backed Bill I and the Bells opposed it, so both columns add up to more than 0.
   [lamps, bells, ..] = page.facts().blocs else panic("the chamber is empty")

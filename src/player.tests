@@ -1,15 +1,15 @@
-// Plays the game as a person does, by pressing keys and reading an 80 by 24 screen.
+// Plays the game as a person does, by pressing keys and reading the screen.
 import extra/term_ui as ui
 import extra/tui { Run }
 import ./agenda { Draft }
 import ./app { App }
 import ./view
 
-pub type Game { pub readonly app: App, session: ui.Session }
+pub type Game { pub readonly app: App, terminal: ui.Session }
 
 // Starts a session, and enters the draft by the ordinary keys. The cursor ends at the top left.
-pub fn Game.new(number: u32, draft: Draft) -> Game {
-  var game = Game { app: App.new(number), session: ui.Session.new((80, 24)) }
+pub fn Game.new(number: u32, draft: Draft, size: (Int, Int) = (80, 24)) -> Game {
+  var game = Game { app: App.new(number), terminal: ui.Session.new(size) }
   _ = game.press("")
   for placement in draft {
     digit = if placement.bill is some(bill) { bill + 1 } else { 0 }
@@ -21,20 +21,33 @@ pub fn Game.new(number: u32, draft: Draft) -> Game {
 }
 
 pub fn Game.press(edit self, keys: Str) -> Page {
-  @session.send_keys(keys, uses_alt: false)
+  @terminal.send_keys(keys, uses_alt: false)
+  @look()
+}
+
+// Presses one of the keys that the screen takes. Any number chooses one.
+pub fn Game.press_any(edit self, choice: u8) -> Page {
+  events = @terminal.active_events()
+  @terminal.send_event(events[choice % events.size])
+  @look()
+}
+
+fn Game.look(edit self) -> Page {
   edit app = @app
-  frame = @session.render((edit provider) => with ui.View = edit provider { view.show(edit app) })
+  frame = @terminal.render((edit provider) => with ui.View = edit provider { view.show(edit app) })
+  whole = frame.text()
   Page {
-    lines: frame.text().lines().map(line => (line + " ".repeat(80)).char_list()),
+    whole,
+    lines: whole.lines().map(line => (line + " ".repeat(80)).char_list()),
     runs: frame.runs(),
   }
 }
 
-pub fn Game.resize(edit self, size: (Int, Int)) { @session.resize(size) }
+pub fn Game.resize(edit self, size: (Int, Int)) { @terminal.resize(size) }
 
-pub fn Game.has_quit(self) -> Bool { @session.has_quit() }
+pub fn Game.has_quit(self) -> Bool { @terminal.has_quit() }
 
-// Where things are on the screen. Every screen has the first two.
+// Where things are at 80 by 24. Every screen has the first two.
 pub const title_row = 0
 pub const bottom_row = 23
 
@@ -58,7 +71,10 @@ const first_report_row = 11
 // The help.
 const first_rule_row = 3
 
-pub type Page { lines: List<List<Char>>, pub runs: List<List<Run>> }
+pub type Page { pub whole: Text, pub runs: List<List<Run>>, lines: List<List<Char>> }
+
+// Whether the screen has this text anywhere, if each run of spaces is read as one.
+pub fn Page.shows(self, text: Str) -> Bool { @whole.words().list().join(" ").contains(text) }
 
 pub fn Page.title_bar(self) -> Text { @text(title_row) }
 

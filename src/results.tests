@@ -57,10 +57,10 @@ test "the clerk gets no credit for a draft that loses" {
 
 test "the headline is green for a win, and not for the score alone" {
   // The first draft wins. The second scores enough too, but leaves the third bill empty.
-  (keys, color) =
-    each(("1j1j2+j1j3j3+j1+j3j2++", Color.green), ("1++j1+j2+j1+j2+j2j1j2j2", Color.red))
-  var game = Game(3, blank_draft)
-  headline = game.press("{keys}\r").runs[headline_row].filter(run => not run.text.is_blank())
+  (draft, color) =
+    each(("1 1 2+ 1 3 3+ 1+ 3 2++", Color.green), ("1++ 1+ 2+ 1+ 2+ 2 1 2 2", Color.red))
+  var game = Game(3, written(draft))
+  headline = game.press("\r").runs[headline_row].filter(run => not run.text.is_blank())
   expect headline.map(run => run.style.color) == [color]
 }
 

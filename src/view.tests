@@ -1,176 +1,193 @@
-// These tests play session 7 with no terminal.
-import ./agenda { Placement }
+// Presses the keys for drafting, and draws the screens in windows of every size.
+import ./agenda { blank_draft }
+import ./generator
+import ./player { Game, title_row }
+import ./samples { written }
 
-fn play(keys: Str, size: (Int, Int) = (80, 24), number: u32 = 7) -> (App, Text) {
-  var app = App.new(number), session = ui.Session.new(size)
-  _ = render(edit session, edit app)
-  session.send_keys(keys, uses_alt: false)
-  screen = render(edit session, edit app)
-  (app, screen)
-}
-
-fn render(edit session: ui.Session, edit app: App) -> Text {
-  session.render((edit provider) => with ui.View = edit provider { show(edit app) }).text()
-}
-
-fn app_after(keys: Str) -> App { play(keys).0 }
-
-// Whether the screen has this text, if each run of spaces is read as one.
-fn shows(keys: Str, text: Str) -> Bool { play(keys).1.words().list().join(" ").contains(text) }
-
-test "a digit moves a clause to that bill, and 0 shelves it" {
-  expect app_after("j13").work.draft[1].bill == 2 and app_after("j13").visit.bill == 2
-  expect app_after("2+0").work.draft[0] == Placement { bill: none, funding: :fair }
+test "a digit moves a clause to that bill, and the cursor with it, and 0 shelves it" {
+  (keys, draft, bill) = each(("j13", "0 3", 2), ("2+0", "0+", 1))
+  var game = Game(7, blank_draft)
+  _ = game.press(keys)
+  expect game.app.work.draft == written(draft) and game.app.visit.bill == bill
 }
 
 test "Space puts a clause under the cursor, or takes it out" {
-  expect app_after("\x1b[B\x1b[C ").work.draft[1].bill == 1
-  expect app_after("1l ").work.draft[0].bill == 1
-  expect app_after("  ").work.draft[0].bill is none
+  (keys, draft) = each(("\x1b[B\x1b[C ", "0 2"), ("1l ", "2"), ("  ", "0"))
+  var game = Game(7, blank_draft)
+  _ = game.press(keys)
+  expect game.app.work.draft == written(draft)
 }
 
-test "funding and the cursor stop at their ends" {
-  expect app_after("+++").work.draft[0].funding == :lavish
-  expect app_after("+--").work.draft[0].funding == :lean
-  expect app_after("kh").visit.clause == 0 and app_after("kh").visit.bill == 0
-  far = app_after("jl".repeat(12))
-  expect far.visit.clause == 8 and far.visit.bill == 2
+test "funding stops at its ends" {
+  (keys, draft) = each(("+++", "0++"), ("+--", "0"))
+  var game = Game(7, blank_draft)
+  _ = game.press(keys)
+  expect game.app.work.draft == written(draft)
+}
+
+test "so does the cursor" {
+  (keys, clause, bill) = each(("kh", 0, 0), ("jl".repeat(12), 8, 2))
+  var game = Game(7, blank_draft)
+  _ = game.press(keys)
+  expect game.app.visit.clause == clause and game.app.visit.bill == bill
 }
 
 test "a small window says what it needs, and takes no moves" {
-  (app, screen) = play("1", size: each((79, 24), (80, 23)))
-  expect screen.contains("needs 80 columns") and app.work.draft[0].bill is none
-  expect screen.words().list().join(" ").contains("press q to quit")
+  var game = Game(7, blank_draft, size: each((79, 24), (80, 23)))
+  page = game.press("1")
+  expect page.whole.contains("needs 80 columns") and page.shows("press q to quit")
+  expect game.app.work.draft == blank_draft
 }
 
 test "before any draft has changed, q quits from every screen, and from a small window" {
   (keys, size) =
     each(("", (80, 24)), ("?", (80, 24)), ("\r", (80, 24)), ("S", (80, 24)), ("", (40, 10)))
-  var app = App.new(7), session = ui.Session.new(size)
-  session.send_keys(keys)
-  _ = render(edit session, edit app)
-  expect not session.has_quit()
-
-  session.send_keys("q")
-  _ = render(edit session, edit app)
-  expect session.has_quit()
+  var game = Game(7, blank_draft, size)
+  _ = game.press(keys)
+  expect not game.has_quit()
+  _ = game.press("q")
+  expect game.has_quit()
 }
 
 test "a screen of any size can be drawn" (columns: u8, rows: u8) {
-  _ = play("1", size: (Int(columns), Int(rows)))
+  _ = Game(7, blank_draft, size: (Int(columns), Int(rows))).press("1")
 }
 
 test "a larger window cuts nothing off" (number: u32, wider: u8, taller: u8) {
   size = (min_columns + wider / 2, min_rows + taller / 8)
-  screen = play("S" + each("", "c", "c\r", "c?"), size: size, number: number).1
-  expect screen.contains("q quit") and not screen.contains("…")
+  page = Game(number, blank_draft, size).press("S" + each("", "c", "c\r", "c?"))
+  expect page.whole.contains("q quit") and not page.whole.contains("…")
 }
 
 test "a wider window spells out the reasons that were initials" {
-  expect play("Scll", number: 11).1.contains("A+1 D+2 E-4 F+2 I+2")
-  expect play("Scll", size: (100, 24), number: 11).1
+  expect Game(11, blank_draft).press("Scll").whole.contains("A+1 D+2 E-4 F+2 I+2")
+  expect Game(11, blank_draft, size: (100, 24))
+    .press("Scll").whole
     .contains("Airships +1, Dikes +2, Elm Groves -4, Fountains +2, Inns +2")
 }
 
 test "the preferences, the votes and their reasons follow each key" {
-  expect shows("", "Bill I is empty")
-  expect shows("jjj3", "Dentists · · [ $ ] 2 3 +1 -1 +1 veto · law")
-  expect shows("jjj3++", "Dentists · · [$$$] 6 5 +3 -3 +3 veto · law")
-  expect shows("jjj3++", each("✓+3 Dentists +3", "✗-3 Dentists -3", "veto refuses Dentists"))
-  expect shows("jjj3++", "Score 5/42 Majorities 1/3 Spent 6/40")
+  var game = Game(7, blank_draft)
+  expect game.press("").verdict() == "Bill I is empty"
+  expect game.press("jjj3").clause_line(3) == "> Dentists · · [ $ ] 2 3 +1 -1 +1 veto · law"
+  page = game.press("++")
+  expect page.clause_line(3) == "> Dentists · · [$$$] 6 5 +3 -3 +3 veto · law"
+  expect page.shows(each("✓+3 Dentists +3", "✗-3 Dentists -3", "veto refuses Dentists"))
+  expect page.title_bar().ends_with("Score 5/42 Majorities 1/3 Spent 6/40")
 }
 
 test "a line explains the fate of the clause under the cursor" {
-  expect shows("", "Apiaries (lean): in no bill yet.")
-  expect shows("1", "Apiaries (lean): its bill has no majority.")
-  expect shows("jjj3++", "Dentists (lavish): takes effect, costs 6 and scores 5.")
-  expect shows("jjjj2", "Eel Farms (lean): has no effect. An earlier bill must enact Foghorns.")
+  (keys, line) = each(
+    ("", "Apiaries (lean): in no bill yet."),
+    ("1", "Apiaries (lean): its bill has no majority."),
+    ("jjj3++", "Dentists (lavish): takes effect, costs 6 and scores 5."),
+    ("jjjj2", "Eel Farms (lean): has no effect. An earlier bill must enact Foghorns."),
+  )
+  expect Game(7, blank_draft).press(keys).status_line() == line
 }
 
 test "undo takes back one change at a time, and skips keys that changed nothing" {
-  expect app_after("1+++1u").work.draft == app_after("1+").work.draft
-  expect app_after("1j2Scu").work.draft == app_after("1j2").work.draft
-  expect app_after("1uuu").work.draft == app_after("").work.draft
+  (keys, draft) = each(("1+++1u", "1+"), ("1j2Scu", "1 2"), ("1uuu", "0"))
+  var game = Game(7, blank_draft)
+  _ = game.press(keys)
+  expect game.app.work.draft == written(draft)
 }
 
 test "a clue is counted once for each clause, even if it's undone" {
-  expect app_after("ccjcuu").work.clue_count() == 2
-  expect app_after("cj".repeat(9)).work.draft == app_after("Sc").work.draft
+  var game = Game(7, blank_draft)
+  _ = game.press("ccjcuu")
+  expect game.app.work.clue_count() == 2
+}
+
+test "a clue for every clause gives the same draft as a copy of the solution" {
+  var game = Game(7, blank_draft)
+  _ = game.press(each("cj".repeat(9), "Sc"))
+  expect game.app.work.draft == game.app.puzzle.solution
 }
 
 test "any session can be won with the ordinary keys" (number: u32) {
-  var keys = ""
-  for placement in App.new(number).puzzle.solution {
-    bill = placement.bill else panic("the solution breaks a promise")
-    keys += "{bill + 1}{"+".repeat(placement.funding.scale - 1)}j"
-  }
-
-  (app, screen) = play("{keys}\r", number: number)
-  expect screen.contains("You win! 9 of 9 promises kept") and screen.contains("with no clues")
-  expect puzzle.is_win(app.outcome(), app.puzzle.target) and screen.contains("Majorities 3/3")
+  var game = Game(number, generator.deal(number).solution)
+  page = game.press("\r")
+  expect page.headline().starts_with("You win! 9 of 9 promises kept")
+  expect page.headline().ends_with("with no clues.") and page.title_bar().contains("Majorities 3/3")
+  expect is_win(game.app.outcome(), game.app.puzzle.target)
 }
 
 test "the results say who won, or what's missing" {
-  expect shows("\r", "Not yet: 0 of 9 promises kept, but all three bills must pass.")
-  expect shows("Sc", "This draft wins!")
-  expect shows("\rS", "The clerk saves the day: 9 of 9 promises kept, for 44 points.")
+  var game = Game(7, blank_draft)
+  expect game.press("\r").headline()
+    == "Not yet: 0 of 9 promises kept, but all three bills must pass."
+  expect game.press("S").headline()
+    == "The clerk saves the day: 9 of 9 promises kept, for 44 points."
 }
 
 test "only a draft that could be beaten is told to try for a higher score" {
-  expect play("Sc", number: 2).1
+  expect Game(7, blank_draft).press("Sc").whole.contains("This draft wins!")
+  expect Game(2, blank_draft)
+    .press("Sc").whole
     .contains("This draft wins! Press Enter to call the vote, or try for a higher score.")
-  expect play("Sc", number: 19).1
+  expect Game(19, blank_draft)
+    .press("Sc").whole
     .contains("This draft wins, and no draft scores more! Press Enter to call the vote.")
 }
 
 test "the results draw every member once for each bill" (number: u32) {
-  (app, screen) = play(each("S", "Sc\r"), number: number)
-  expect screen.count("●") == app.outcome().readings.sum(reading => reading.division.ayes)
+  var game = Game(number, blank_draft)
+  screen = game.press(each("S", "Sc\r")).whole
+  expect screen.count("●") == game.app.outcome().readings.sum(reading => reading.division.ayes)
   expect screen.count("●") + screen.count("·") == 3 * 99
 }
 
-test "after the vote, the player can go on drafting or start the next session" {
-  expect app_after("1\r\r").visit.screen == :drafting and app_after("1\r\r").work.draft[0].bill == 0
-  expect app_after("1c\rn").number == 8
-  expect app_after("1n").number == 7
-  expect play("\rn", number: u32.max_value()).0.number == 0
+test "after the vote, the player can go on drafting" {
+  var game = Game(7, blank_draft)
+  _ = game.press("1\r\r")
+  expect game.app.visit.screen == :drafting and game.app.work.draft == written("1")
+}
+
+test "n starts the next session after the vote, and not before it" {
+  (number, keys, next) = each((7, "1c\rn", 8), (7, "1n", 7), (4294967295, "\rn", 0))
+  var game = Game(u32(number), blank_draft)
+  _ = game.press(keys)
+  expect game.app.number == next
 }
 
 test "the results have room for a bill of all nine clauses" {
-  expect shows("1j".repeat(9) + "\r", "Irrigation $ stuck")
+  expect Game(7, written("1 1 1 1 1 1 1 1 1")).press("\r").report(0).ends_with("Irrigation $ stuck")
 }
 
-test "the help fits the smallest screen, and leaves the draft alone" {
-  expect shows("?", "score 42 points") and shows("?", "these rules") and not shows("?", "…")
-  expect app_after("1?2+" + each("?", "\r", "\x1b")) == app_after("1")
+test "the help fits the smallest screen" {
+  page = Game(7, blank_draft).press("?")
+  expect page.shows("score 42 points") and page.shows("these rules") and not page.shows("…")
+}
+
+test "the help leaves the draft alone" {
+  var game = Game(7, blank_draft)
+  _ = game.press("1")
+  before = game.app
+  _ = game.press("?2+" + each("?", "\r", "\x1b"))
+  expect game.app == before
 }
 
 test "no keys make anything overflow the smallest screen" (number: u32, choices: List<u8>) {
-  var app = App.new(number), session = ui.Session.new((min_columns, min_rows))
-  _ = render(edit session, edit app)
-  for choice in choices {
-    events = session.active_events()
-    session.send_event(events[choice % events.size])
-    expect not render(edit session, edit app).contains("…")
-  }
+  var game = Game(number, blank_draft, size: (min_columns, min_rows))
+  for choice in choices { expect not game.press_any(choice).whole.contains("…") }
 }
 
 test "a draft that the clerk never thought of wins too" {
-  nearly = "3j3j1+j1j3j2++j1+j2j2"
-  expect play("{nearly}\r", number: 3).1.contains("but you're 1 point short")
+  var game = Game(3, written("3 3 1+ 1 3 2++ 1+ 2 2"))
+  expect game.press("\r").headline().ends_with("but you're 1 point short.")
 
-  (app, screen) = play("{nearly}kk+\r", number: 3)
-  expect screen.contains("You win! 9 of 9 promises kept, for 46 points, with no clues.")
-  expect app.work.draft != app.puzzle.solution
+  // This funds the seventh clause lavishly.
+  expect game.press("\rjjjjjj+\r").headline()
+    == "You win! 9 of 9 promises kept, for 46 points, with no clues."
+  expect game.app.work.draft != game.app.puzzle.solution
 }
 
 test "overspending leaves a clause of the last bill unpaid" {
-  (_, screen) = play("3j3j1++j1j3j2++j1++j2j2kkkk+", number: 3)
-  expect screen.contains("Elm Groves (fair): too little money is left by its turn.")
+  expect Game(3, written("3 3 1++ 1 3+ 2++ 1++ 2 2")).press("jjjj").status_line()
+    == "Elm Groves (fair): too little money is left by its turn."
 }
 
 test "the title bar is one solid band" {
-  var app = App.new(7), session = ui.Session.new((80, 24))
-  frame = session.render((edit provider) => with ui.View = edit provider { show(edit app) })
-  expect frame.runs()[0].all(run => run.style.reverse)
+  expect Game(7, blank_draft).press("").runs[title_row].all(run => run.style.reverse)
 }
