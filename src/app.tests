@@ -184,6 +184,25 @@ fn Model.check(self, game: Game, page: Page, puzzle: Puzzle) {
   expect page.has_cursor_at(@clause, @bill)
 }
 
+test "undo takes back one change at a time, and skips keys that changed nothing" {
+  (keys, draft) = each(("1+++1u", "1+"), ("1j2Scu", "1 2"), ("1uuu", "0"))
+  var game = Game(7, blank_draft)
+  _ = game.press(keys)
+  expect game.app.work.draft == written(draft)
+}
+
+test "a clue is counted once for each clause, even if it's undone" {
+  var game = Game(7, blank_draft)
+  _ = game.press("ccjcuu")
+  expect game.app.work.clue_count() == 2
+}
+
+test "a clue for every clause gives the same draft as a copy of the solution" {
+  var game = Game(7, blank_draft)
+  _ = game.press(each("cj".repeat(9), "Sc"))
+  expect game.app.work.draft == game.app.puzzle.solution
+}
+
 test "b does nothing before any win" {
   var game = Game(2, written("1 2+ 0 1 1++ 2 2++ 3++ 1++"))
   before = game.app
@@ -209,6 +228,7 @@ test "a better win becomes the best, though it's undone and never voted on" {
   expect game.app.work.draft == written("3 2+ 2 2 1++ 1+ 2++ 1 1++")
 }
 
+// This is here, and not in visits.tests, since it sets App's private fields.
 test "an unplayed session opens just as a new game does, but for the work that quitting would lose" {
   (key, number) = each(("n", u32(8)), ("p", u32(6)))
   var game = Game(7, blank_draft)

@@ -45,3 +45,16 @@ test "the help says why an empty bill falls, though a majority is in the mood fo
   expect page.ayes_line() == "Ayes (need 50) ✓66 ✗ 0 ✗ 0 Bill II is empty"
   expect rules().contains(rule_for_ballot(:nothing_to_enact))
 }
+
+test "the help fits the smallest screen" {
+  page = Game(7, blank_draft).press("?")
+  expect page.shows("score 42 points") and page.shows("these rules") and not page.shows("…")
+}
+
+test "the help leaves the draft alone" {
+  var game = Game(7, blank_draft)
+  _ = game.press("1")
+  before = game.app
+  _ = game.press("?2+" + each("?", "\r", "\x1b"))
+  expect game.app == before
+}

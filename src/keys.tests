@@ -30,7 +30,7 @@ fn help_table() -> List<Hint> {
   hints(game.press("").runs[..bottom_row])
 }
 
-// The cursor is on Bill II and the Eel Farms, which have fair funding and are in the bill that's
+// The cursor is on Bill II and the Explorers, which have fair funding and are in the bill that's
 // given. There's room to move and to fund both ways, a move to undo, and a win to bring back.
 fn game_on(screen: Screen, bill: BillId = 0) -> Game {
   // This win is neither the clerk's nor the best possible, so b, S, w and W all differ.

@@ -36,6 +36,16 @@ fn keys_that_quit(game: Game) -> List<Text> {
   })
 }
 
+test "before any draft has changed, q quits from every screen, and from a small window" {
+  (keys, size) =
+    each(("", (80, 24)), ("?", (80, 24)), ("\r", (80, 24)), ("S", (80, 24)), ("", (40, 10)))
+  var game = Game(7, blank_draft, size)
+  _ = game.press(keys)
+  expect not game.has_quit()
+  _ = game.press("q")
+  expect game.has_quit()
+}
+
 test "once any draft has changed, no one key ends the game, on any screen" {
   var rng = random.new(each(0..10)), game = Game(2, blank_draft), has_changed = false
   for _ in 0..rng.below(6) {

@@ -1,6 +1,7 @@
-import ./agenda { Draft }
+import ./agenda { Draft, blank_draft }
 import ./generator
 import ./passage { hold_votes }
+import ./player { Game }
 import ./samples { easygoing_session, lean_draft }
 
 // The room that there is on the smallest screen.
@@ -15,6 +16,13 @@ fn said(session: Session, draft: Draft, bill: Int = 0, id: FactionId = 0) -> Tex
 test "titles give way to initials when they don't fit" {
   expect said(easygoing_session(), lean_draft([0, 0])) == "Ferries +1, Ferries +1"
   expect said(easygoing_session(), lean_draft([0, 0, 0, 0])) == "F+1 F+1 F+1 F+1"
+}
+
+test "a wider window spells out the reasons that were initials" {
+  expect Game(11, blank_draft).press("Scll").whole.contains("A+1 D+2 E-4 F+2 I+2")
+  expect Game(11, blank_draft, size: (100, 24))
+    .press("Scll").whole
+    .contains("Airships +1, Dikes +2, Elm Groves -4, Fountains +2, Inns +2")
 }
 
 test "a veto, a grudge, an empty promise and indifference are each given as reasons" {

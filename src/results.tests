@@ -3,6 +3,45 @@ import ./generator
 import ./player { Game, headline_row }
 import ./samples { written }
 
+test "the results say who won, or what's missing" {
+  var game = Game(7, blank_draft)
+  expect game.press("\r").headline()
+    == "Not yet: 0 of 9 promises kept, but all three bills must pass."
+  expect game.press("S").headline()
+    == "The clerk saves the day: 9 of 9 promises kept, for 44 points."
+}
+
+test "any session can be won with the ordinary keys" (number: u32) {
+  var game = Game(number, generator.deal(number).solution)
+  page = game.press("\r")
+  expect page.headline().starts_with("You win! 9 of 9 promises kept")
+  expect page.headline().ends_with("with no clues.") and page.title_bar().contains("Majorities 3/3")
+  expect is_win(game.app.outcome(), game.app.puzzle.target)
+}
+
+test "a draft that the clerk never thought of wins too" {
+  var game = Game(3, written("3 3 1+ 1 3 2++ 1+ 2 2"))
+  expect game.press("\r").headline().ends_with("but you're 1 point short.")
+
+  // This funds the seventh clause lavishly.
+  expect game.press("\rjjjjjj+\r").headline()
+    == "You win! 9 of 9 promises kept, for 46 points, with no clues."
+  expect game.app.work.draft != game.app.puzzle.solution
+}
+
+test "any win in my own table is mine, even the clerk's draft, whether found or copied" {
+  better = written("3 3+ 2 1 1++ 1 3++ 3+ 1++")
+  (draft, keys, ending) = each(
+    (better, "\r", "43 points, with no clues."),
+    (better, "\rScu\r", "43 points, with 9 clues."),
+    (written("3 2++ 2 2 1+ 1+ 3+ 1 1++"), "\r", "42 points, with no clues."),
+    (written("3 2++ 2 2 1+ 1+ 3+ 1 1++"), "\rS\r\r", "42 points, with 9 clues."),
+    (written("2 3+ 2 1 1++ 3 3++ 3++ 1++"), "Sc\r", "42 points, with 9 clues."),
+    (blank_draft, "ScwWjWW\r", "43 points, with 9 clues and 3 tips."),
+  )
+  expect Game(2, draft).press(keys).headline() == "You win! 9 of 9 promises kept, for {ending}"
+}
+
 test "a win counts the clues taken, even if undone, and is mine even with all nine" {
   (clues, said) = each(
     (1, "You win! 9 of 9 promises kept, for 48 points, with 1 clue."),
@@ -19,35 +58,6 @@ test help_taken {
   0, 1 => "1 tip"
   1, 1 => "1 clue and 1 tip"
   2, 3 => "2 clues and 3 tips"
-}
-
-test "my own win is still mine after I've copied the solution and undone that" {
-  var game = Game(2, written("3 3+ 2 1 1++ 1 3++ 3+ 1++"))
-  expect game.press("\r").headline()
-    == "You win! 9 of 9 promises kept, for 43 points, with no clues."
-  expect game.press("S").headline()
-    == "The clerk saves the day: 9 of 9 promises kept, for 42 points."
-  expect game.press("cu\r").headline()
-    == "You win! 9 of 9 promises kept, for 43 points, with 9 clues."
-}
-
-test "the clerk's draft is my win if I find it with no clue" {
-  var game = Game(2, written("3 2++ 2 2 1+ 1+ 3+ 1 1++"))
-  expect game.app.work.draft == game.app.puzzle.solution
-  expect game.press("\r").headline()
-    == "You win! 9 of 9 promises kept, for 42 points, with no clues."
-}
-
-test "and it's still my win after I've looked at the solution" {
-  var game = Game(2, written("3 2++ 2 2 1+ 1+ 3+ 1 1++"))
-  expect game.press("\rS\r\r").headline()
-    == "You win! 9 of 9 promises kept, for 42 points, with 9 clues."
-}
-
-test "a copy of the solution is my win too" {
-  var game = Game(2, written("2 3+ 2 1 1++ 3 3++ 3++ 1++"))
-  expect game.press("Sc\r").headline()
-    == "You win! 9 of 9 promises kept, for 42 points, with 9 clues."
 }
 
 test "the clerk gets no credit for a draft that loses" {
@@ -86,4 +96,27 @@ test "the results give the best so far and the best possible, whether the draft 
   expect page.headline().starts_with("Not yet")
     and page.best_scores() == "Best so far: 42. Best possible: 43."
   expect game.press("n\r").best_scores() == "Best so far: none. Best possible: 49."
+}
+
+test "the results draw every member once for each bill" (number: u32) {
+  var game = Game(number, blank_draft)
+  screen = game.press(each("S", "Sc\r")).whole
+  expect screen.count("●") == game.app.outcome().readings.sum(reading => reading.division.ayes)
+  expect screen.count("●") + screen.count("·") == 3 * 99
+}
+
+test "the results have room for a bill of all nine clauses" {
+  expect Game(7, written("1 1 1 1 1 1 1 1 1")).press("\r").report(0).ends_with("Irrigation $ stuck")
+}
+
+test "the results' bottom line names p" {
+  var game = Game(2, blank_draft)
+  expect game.press("\r").bottom_line()
+    == "Enter keep drafting  n next session  p previous  S show a solution  q quit"
+}
+
+test "after the vote, the player can go on drafting" {
+  var game = Game(7, blank_draft)
+  _ = game.press("1\r\r")
+  expect game.app.visit.screen == :drafting and game.app.work.draft == written("1")
 }

@@ -63,7 +63,7 @@ test "a second copy is no move, so one u takes both back" {
 test "a copy doesn't replace a better win of mine as the best so far" {
   mine = written("3 3+ 2 1 1++ 1 3++ 3+ 1++")
   var game = Game(2, mine)
-  page = game.press("S")
+  page = game.press(each("S", "\rS"))
   expect page.headline() == "The clerk saves the day: 9 of 9 promises kept, for 42 points."
   expect page.best_scores() == "Best so far: 43. Best possible: 43."
   expect game.press("cw").status_line() == "Whip: 43 is the best possible."

@@ -6,10 +6,11 @@ import ./samples { written }
 // This wins session 2 with 41.
 const my_win = written("2 3+ 2 1 1++ 3 3++ 3++ 1++")
 
-test "the results' bottom line names p" {
-  var game = Game(2, blank_draft)
-  expect game.press("\r").bottom_line()
-    == "Enter keep drafting  n next session  p previous  S show a solution  q quit"
+test "n starts the next session after the vote, and not before it" {
+  (number, keys, next) = each((7, "1c\rn", 8), (7, "1n", 7), (4294967295, "\rn", 0))
+  var game = Game(u32(number), blank_draft)
+  _ = game.press(keys)
+  expect game.app.number == next
 }
 
 test "p does nothing on the help or the drafting screen" {

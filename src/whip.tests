@@ -131,12 +131,6 @@ test "a nudge and the change that follows it are one tip, and being told of noth
   expect game.press("\r").headline() == "You win! 9 of 9 promises kept, for 43 points, with 3 tips."
 }
 
-test "a win counts both clues and tips" {
-  var game = Game(2, blank_draft)
-  expect game.press("ScwWjWW\r").headline()
-    == "You win! 9 of 9 promises kept, for 43 points, with 9 clues and 3 tips."
-}
-
 test "the whip's draft is the player's win, and so is the clerk's when b brings it back" {
   var game = Game(2, blank_draft)
   mine = written("3 2+ 2 2 1++ 1+ 3+ 1 1++")
