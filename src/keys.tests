@@ -4,7 +4,7 @@ import ./agenda { BillId }
 import ./app { App, Screen }
 import ./look
 import ./player { Game, Page, bottom_row }
-import ./samples { written }
+import ./samples { clerks_draft, win_with_41 }
 
 // A key or several, and the words beside them.
 data Hint { label: Text, action: Text }
@@ -34,7 +34,7 @@ fn help_table() -> List<Hint> {
 // given. There's room to move and to fund both ways, a move to undo, and a win to bring back.
 fn game_on(screen: Screen, bill: BillId = 0) -> Game {
   // This win is neither the clerk's nor the best possible, so b, S, w and W all differ.
-  var game = Game(2, written("2 3+ 2 1 1++ 3 3++ 3++ 1++"))
+  var game = Game(2, win_with_41)
   _ = game.press("0j0j0j0j{bill + 1}-j0j0j0j0kkkkhhl")
   _ = game.press(match screen {
     :help => "?"
@@ -149,7 +149,7 @@ test "the key that the help names for the solution shows it, and the key named t
   page = game.press(key_for(help_table(), "show the clerk's solution"))
   expect page.headline().starts_with("The clerk saves the day")
   _ = game.press(key_for(bottom_hints(page), "copy to my table"))
-  expect game.app.work.draft == written("3 2++ 2 2 1+ 1+ 3+ 1 1++")
+  expect game.app.work.draft == clerks_draft
 }
 
 test "the key that a winning draft's line names calls the vote" {

@@ -1,7 +1,7 @@
 import ./agenda { Draft, blank_draft }
 import ./generator
 import ./player { Game, headline_row }
-import ./samples { written }
+import ./samples { clerks_draft, win_with_41, win_with_43, written }
 
 test "the results say who won, or what's missing" {
   var game = Game(7, blank_draft)
@@ -30,13 +30,12 @@ test "a draft that the clerk never thought of wins too" {
 }
 
 test "any win in my own table is mine, even the clerk's draft, whether found or copied" {
-  better = written("3 3+ 2 1 1++ 1 3++ 3+ 1++")
   (draft, keys, ending) = each(
-    (better, "\r", "43 points, with no clues."),
-    (better, "\rScu\r", "43 points, with 9 clues."),
-    (written("3 2++ 2 2 1+ 1+ 3+ 1 1++"), "\r", "42 points, with no clues."),
-    (written("3 2++ 2 2 1+ 1+ 3+ 1 1++"), "\rS\r\r", "42 points, with 9 clues."),
-    (written("2 3+ 2 1 1++ 3 3++ 3++ 1++"), "Sc\r", "42 points, with 9 clues."),
+    (win_with_43, "\r", "43 points, with no clues."),
+    (win_with_43, "\rScu\r", "43 points, with 9 clues."),
+    (clerks_draft, "\r", "42 points, with no clues."),
+    (clerks_draft, "\rS\r\r", "42 points, with 9 clues."),
+    (win_with_41, "Sc\r", "42 points, with 9 clues."),
     (blank_draft, "ScwWjWW\r", "43 points, with 9 clues and 3 tips."),
   )
   expect Game(2, draft).press(keys).headline() == "You win! 9 of 9 promises kept, for {ending}"

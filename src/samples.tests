@@ -44,3 +44,11 @@ pub fn written(keys: Str) -> Draft {
 
   draft
 }
+
+// These drafts are for session 2, whose target is 40 and whose best possible score is 43.
+pub const clerks_draft = written("3 2++ 2 2 1+ 1+ 3+ 1 1++")
+pub const win_with_41 = written("2 3+ 2 1 1++ 3 3++ 3++ 1++")
+pub const win_with_43 = written("3 3+ 2 1 1++ 1 3++ 3+ 1++")
+
+// This is one change from `win_with_41`. Its second bill has just one clause, which is stuck.
+pub const near_miss = written("3 3+ 2 1 1++ 3 3++ 3++ 1++")

@@ -3,7 +3,7 @@ import ./agenda { BillId, ClauseId, Draft, Placement, blank_draft }
 import ./generator
 import ./player { Facts, Game, Page }
 import ./recount { Recount, recount }
-import ./samples { written }
+import ./samples { near_miss, written }
 
 const numerals: [Str; 3] = ["I", "II", "III"]
 
@@ -53,7 +53,7 @@ test "three majorities win at the target, even with a promise broken" {
 }
 
 test "a bill of one stuck clause falls, and no temper remembers it" {
-  var game = Game(2, written("3 3+ 2 1 1++ 3 3++ 3++ 1++"))
+  var game = Game(2, near_miss)
   page = game.press("l")
   expect page.title_bar().ends_with("Score 41/40 Majorities 2/3 Spent 27/28")
   expect page.clause_line(2).starts_with("Colleges") and page.clause_line(2).ends_with("stuck")

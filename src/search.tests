@@ -2,7 +2,7 @@ import ./agenda { ClauseId }
 import ./fate { Fate, fate_of }
 import ./generator
 import ./nearby { Goal, goal_within }
-import ./samples { written }
+import ./samples { near_miss, win_with_41, written }
 
 // Compares the search with the model, as far out as that looks.
 fn check_route(max_changes: Int, puzzle: Puzzle, mine: Draft, min_score: Int) -> Route? {
@@ -34,14 +34,19 @@ test "the search agrees with trying every draft nearby" (
 
 test "a goal may shelve a clause, or leave it stuck or unpaid" {
   (number, mine, goal, fate) = each(
-    (2, "1 2+ 0 1 1++ 2 2++ 3++ 1++", "0 2+ 3 1 1++ 2 2++ 3++ 1++", Fate.shelved),
-    (2, "3 3+ 2 1 1++ 3 3++ 3++ 1++", "2 3+ 2 1 1++ 3 3++ 3++ 1++", Fate.stuck),
-    (3, "1++ 2 2++ 1 3 3+ 2++ 3++ 3+", "1++ 2 2++ 1 3 3+ 2++ 3++ 3+", Fate.unpaid),
+    (2, written("1 2+ 0 1 1++ 2 2++ 3++ 1++"), written("0 2+ 3 1 1++ 2 2++ 3++ 1++"), Fate.shelved),
+    (2, near_miss, win_with_41, Fate.stuck),
+    (
+      3,
+      written("1++ 2 2++ 1 3 3+ 2++ 3++ 3+"),
+      written("1++ 2 2++ 1 3 3+ 2++ 3++ 3+"),
+      Fate.unpaid,
+    ),
   )
   puzzle = generator.deal(u32(number))
-  draft = check_route(2, puzzle, written(mine), 0)?.draft else panic("it found no route")
+  draft = check_route(2, puzzle, mine, 0)?.draft else panic("it found no route")
   outcome = hold_votes(puzzle.session, draft)
-  expect draft == written(goal)
+  expect draft == goal
   expect any id in 0..clause_count { fate_of(draft, outcome, id) == fate }
 }
 

@@ -1,14 +1,10 @@
 // Looks at the clerk's solution with S, and copies it with c.
 import ./agenda { Draft, blank_draft }
 import ./player { Game, bottom_row, first_floor_row, title_row }
-import ./samples { written }
-
-// This wins session 2 with 41.
-const my_win = written("2 3+ 2 1 1++ 3 3++ 3++ 1++")
-const clerks_draft = written("3 2++ 2 2 1+ 1+ 3+ 1 1++")
+import ./samples { clerks_draft, win_with_41, win_with_43, written }
 
 test "S shows the solution's results, over my own best so far" {
-  var game = Game(2, my_win)
+  var game = Game(2, win_with_41)
   page = game.press(each("S", "\rS"))
   expect page.title_bar() == "BUNDLE THE BILLS #2 Score 42/40 Majorities 3/3 Spent 28/28"
   expect page.headline() == "The clerk saves the day: 9 of 9 promises kept, for 42 points."
@@ -27,7 +23,7 @@ test "the solution is drawn as the results of that draft are" (number: u32, draf
 
 test "Enter, Space, Esc, n and p do there what they do on the results" {
   key = each("\r", " ", "\x1b", "n\rp", "p\rn")
-  var game = Game(2, my_win), twin = Game(2, my_win)
+  var game = Game(2, win_with_41), twin = Game(2, win_with_41)
   expect game.press("jlS" + key).runs == twin.press("jl\r" + key).runs
 }
 
@@ -42,13 +38,13 @@ test "other keys do nothing there" {
 }
 
 test "c copies the solution as one move, which counts toward the best so far" {
-  var game = Game(2, my_win)
+  var game = Game(2, win_with_41)
   _ = game.press("\rSn\rpjjl\rSc")
   expect game.app.visit.screen == :drafting and game.app.work.draft == clerks_draft
   expect game.app.visit.clause == 2 and game.app.visit.bill == 1
   expect game.press("\r").best_scores() == "Best so far: 42. Best possible: 43."
   _ = game.press("\ru")
-  expect game.app.work.draft == my_win
+  expect game.app.work.draft == win_with_41
   _ = game.press("b")
   expect game.app.work.draft == clerks_draft
 }
@@ -61,21 +57,20 @@ test "a second copy is no move, so one u takes both back" {
 }
 
 test "a copy doesn't replace a better win of mine as the best so far" {
-  mine = written("3 3+ 2 1 1++ 1 3++ 3+ 1++")
-  var game = Game(2, mine)
+  var game = Game(2, win_with_43)
   page = game.press(each("S", "\rS"))
   expect page.headline() == "The clerk saves the day: 9 of 9 promises kept, for 42 points."
   expect page.best_scores() == "Best so far: 43. Best possible: 43."
   expect game.press("cw").status_line() == "Whip: 43 is the best possible."
   expect game.press("b\r").headline()
     == "You win! 9 of 9 promises kept, for 43 points, with 9 clues."
-  expect game.app.work.draft == mine
+  expect game.app.work.draft == win_with_43
 }
 
 test "my win is still in the table after I've looked at the solution, left and come back" {
-  var game = Game(2, my_win)
+  var game = Game(2, win_with_41)
   _ = game.press("\rSn\rp")
-  expect game.app.number == 2 and game.app.work.draft == my_win
+  expect game.app.number == 2 and game.app.work.draft == win_with_41
   page = game.press("\r")
   expect page.headline() == "You win! 8 of 9 promises kept, for 41 points, with 9 clues."
   expect page.best_scores() == "Best so far: 41. Best possible: 43."

@@ -1,10 +1,7 @@
 // Goes from one session to another with n and p.
 import ./agenda { blank_draft }
 import ./player { Game }
-import ./samples { written }
-
-// This wins session 2 with 41.
-const my_win = written("2 3+ 2 1 1++ 3 3++ 3++ 1++")
+import ./samples { near_miss, win_with_41, written }
 
 test "n starts the next session after the vote, and not before it" {
   (number, keys, next) = each((7, "1c\rn", 8), (7, "1n", 7), (4294967295, "\rn", 0))
@@ -38,14 +35,13 @@ test "before session 0 comes the last, and n leads back from it" {
 }
 
 test "each session keeps its own draft, and opens at the top left with nothing to undo" {
-  mine = written("3 3+ 2 1 1++ 3 3++ 3++ 1++")
-  var game = Game(2, mine)
+  var game = Game(2, near_miss)
   expect game.press("jjll\rn").title_bar().starts_with("BUNDLE THE BILLS #3 ")
   expect game.app.work.draft == blank_draft
 
   var page = game.press("2\rp")
   expect page.title_bar().starts_with("BUNDLE THE BILLS #2 Score 41/40 ")
-    and game.app.work.draft == mine
+    and game.app.work.draft == near_miss
   expect page.clause_line(0).starts_with("> Airships") and page.has_cursor_at(0, 0)
   before = game.app
   _ = game.press("u")
@@ -57,11 +53,11 @@ test "each session keeps its own draft, and opens at the top left with nothing t
 }
 
 test "a win is still mine when I come back, and b and the whip remember it" {
-  var game = Game(2, my_win)
+  var game = Game(2, win_with_41)
   expect game.press("\rn\r").best_scores() == "Best so far: none. Best possible: 49."
   expect game.press("p").status_line()
     == "This draft wins! Press Enter to call the vote, or try for a higher score."
-  expect game.app.work.draft == my_win
+  expect game.app.work.draft == win_with_41
   page = game.press("\r")
   expect page.headline() == "You win! 8 of 9 promises kept, for 41 points, with no clues."
   expect page.best_scores() == "Best so far: 41. Best possible: 43."
@@ -73,7 +69,7 @@ test "a win is still mine when I come back, and b and the whip remember it" {
   expect game.press("w").status_line()
     == "Whip: 3 changes would win with 43. Look at the Airships, or press W."
   _ = game.press("b")
-  expect game.app.work.draft == my_win
+  expect game.app.work.draft == win_with_41
   _ = game.press("u")
   expect game.app.work.draft == shelved
 }
@@ -87,11 +83,11 @@ test "funding on the shelf is kept" {
 }
 
 test "a session is still there after three hundred others" {
-  var game = Game(2, my_win)
+  var game = Game(2, win_with_41)
   for _ in 0..300 { _ = game.press("\rn") }
   expect game.app.number == 302
   for _ in 0..300 { _ = game.press("\rp") }
-  expect game.app.number == 2 and game.app.work.draft == my_win
+  expect game.app.number == 2 and game.app.work.draft == win_with_41
   expect game.press("\r").best_scores() == "Best so far: 41. Best possible: 43."
 }
 
@@ -102,12 +98,12 @@ test "leaving and coming back hides no clue or tip" {
     ("Scu", "You win! 8 of 9 promises kept, for 41 points, with 9 clues."),
     ("cuw", "You win! 8 of 9 promises kept, for 41 points, with 1 clue and 1 tip."),
   )
-  var game = Game(2, my_win)
+  var game = Game(2, win_with_41)
   expect game.press(keys + each("\rn\rp\r", "\rp\rn\r")).headline() == headline
 }
 
 test "clues and tips stay in their own session" {
-  var game = Game(2, my_win)
+  var game = Game(2, win_with_41)
   expect game.press("\rnwScW\rp\r").headline()
     == "You win! 8 of 9 promises kept, for 41 points, with no clues."
 }

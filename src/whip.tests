@@ -1,19 +1,18 @@
 import ./agenda { Draft, blank_draft }
 import ./player { Game }
 import ./puzzle { is_win }
-import ./samples { written }
+import ./samples { near_miss, win_with_41, written }
 
 const win_line = "This draft wins! Press Enter to call the vote, or try for a higher score."
 const best_line = "This draft wins, and no draft scores more! Press Enter to call the vote."
 
 test "w points at the whip's clause, in the same column, and leaves the draft alone" {
-  mine = written("3 3+ 2 1 1++ 3 3++ 3++ 1++")
-  var game = Game(2, mine)
+  var game = Game(2, near_miss)
   page = game.press("jjjllw")
   expect page.status_line() == "Whip: 1 change would win with 41. Look at the Airships, or press W."
   expect page.clause_line(0).starts_with("> Airships")
     and game.app.visit.bill == 2
-    and game.app.work.draft == mine
+    and game.app.work.draft == near_miss
 }
 
 test "the whip's words stay until the draft, the cursor or the screen changes" {
@@ -114,10 +113,10 @@ test "W does just what the whip named, each time, until the best possible" (
 }
 
 test "a nudge and the change that follows it are one tip, and being told of nothing better is none" {
-  var game = Game(2, written("3 3+ 2 1 1++ 3 3++ 3++ 1++"))
+  var game = Game(2, near_miss)
   expect game.press("\r").best_scores() == "Best so far: none. Best possible: 43."
   expect game.press("\rwwW").status_line() == win_line and game.app.visit.bill == 1
-  expect game.app.work.draft == written("2 3+ 2 1 1++ 3 3++ 3++ 1++")
+  expect game.app.work.draft == win_with_41
   var page = game.press("\r")
   expect page.headline() == "You win! 8 of 9 promises kept, for 41 points, with 1 tip."
   expect page.best_scores() == "Best so far: 41. Best possible: 43."
