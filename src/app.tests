@@ -1,34 +1,10 @@
 import random { Rng }
 import ./agenda { blank_draft }
+import ./moves { Move, TableMove, draw_move }
 import ./nearby { tidied }
 import ./player { Game, Page }
 import ./samples { written }
 import ./work { Win }
-
-// Each move has a key and a second key, which is the same if it has only one.
-table Move    | key: Str       | other_key: Str {
-  up          | "k"            | "\x1b[A"
-  down        | "j"            | "\x1b[B"
-  left        | "h"            | "\x1b[D"
-  right       | "l"            | "\x1b[C"
-  first_bill  | "1"            | "1"
-  second_bill | "2"            | "2"
-  third_bill  | "3"            | "3"
-  shelve      | "0"            | "\x7f"
-  toggle      | " "            | " "
-  more        | "+"            | "="
-  less        | "-"            | "_"
-  undo        | "u"            | "u"
-  best        | "b"            | "b"
-  nudge       | "w"            | "w"
-  follow      | "W"            | "W"
-  clue        | "c"            | "c"
-  solve       | "Sc"           | "\rSc"
-  // These open another screen, press keys that do nothing there, and come back.
-  read_help   | "?1cSubwWnp\r" | "?+j?"
-  call_vote   | "\r1cubwW\r"   | "\r+j "
-  look        | "S1SubwW?\r"   | "\rS+j "
-}
 
 // A plain model of the game in progress. The last of `drafts` is the one on the table.
 data Model {
@@ -116,6 +92,7 @@ fn Model.redraft(edit self, move: Move, puzzle: Puzzle, goal: Draft?) {
     }
     :solve => draft = puzzle.solution
     :undo | :nudge | :read_help | :call_vote | :look => {}
+    :next | :previous | :solution | :help | :enter | :escape => panic("the move leaves the table")
   }
 
   if move is :solve | :look {
@@ -131,7 +108,7 @@ fn Model.redraft(edit self, move: Move, puzzle: Puzzle, goal: Draft?) {
   if is_win(outcome, puzzle.target) { @wins.push(Win { draft, score: outcome.score }) }
 }
 
-test "the keys agree with a plain model" (number: u32, moves: [(Move, Bool); 30]) {
+test "the keys agree with a plain model" (number: u32, moves: [(TableMove, Bool); 30]) {
   check_moves(number, moves)
 }
 
@@ -159,16 +136,16 @@ test "and while wandering among sessions with n and p" {
   }
 }
 
-fn draw_moves(edit rng: Rng, count: Size) -> List<(Move, Bool)> {
-  List.filled_by(count, _ => (Move.all[rng.below(Move.all.size)], rng.below(2) == 0))
+fn draw_moves(edit rng: Rng, count: Size) -> List<(TableMove, Bool)> {
+  List.filled_by(count, _ => (draw_move(edit rng, [:same_table]), rng.below(2) == 0))
 }
 
-fn check_moves(number: u32, moves: [(Move, Bool)]) {
+fn check_moves(number: u32, moves: [(TableMove, Bool)]) {
   var game = Game(number, blank_draft), model = Model {}
   play_moves(edit game, edit model, generator.deal(number), moves)
 }
 
-fn play_moves(edit game: Game, edit model: Model, puzzle: Puzzle, moves: [(Move, Bool)]) {
+fn play_moves(edit game: Game, edit model: Model, puzzle: Puzzle, moves: [(TableMove, Bool)]) {
   for (move, is_other_key) in moves {
     page = game.press(if is_other_key { move.other_key } else { move.key })
     model.make(move, puzzle)

@@ -1,27 +1,9 @@
 // Presses q, and answers the question that it asks.
 import random
 import ./agenda { blank_draft }
+import ./moves { draw_move }
 import ./player { Game, bottom_row }
 import ./samples { written }
-
-// Ways to change a draft, and to go elsewhere. Each begins and ends on the drafting screen.
-table Step | keys: Str {
-  down     | "j"
-  place    | "2"
-  toggle   | " "
-  shelve   | "0"
-  more     | "+"
-  less     | "-"
-  undo     | "u"
-  best     | "b"
-  clue     | "c"
-  nudge    | "w"
-  follow   | "W"
-  look     | "S\r"
-  solve    | "Sc"
-  next     | "\rn"
-  previous | "Sp"
-}
 
 fn all_keys() -> List<Text> {
   List.filled_by(95, at => "{Char(u8(32 + at))}") + ["\r", "\t", "\x1b", "\x7f", "\x1b[B"]
@@ -47,10 +29,10 @@ test "before any draft has changed, q quits from every screen, and from a small 
 }
 
 test "once any draft has changed, no one key ends the game, on any screen" {
-  var rng = random.new(each(0..10)), game = Game(2, blank_draft), has_changed = false
+  var rng = random.new(each(0..30)), game = Game(2, blank_draft), has_changed = false
   for _ in 0..rng.below(6) {
     before = game.app
-    _ = game.press(Step.all[rng.below(Step.all.size)].keys)
+    _ = game.press(draw_move(edit rng, [:same_table, :other_table]).key)
     if game.app.number == before.number and game.app.work.draft != before.work.draft {
       has_changed = true
     }

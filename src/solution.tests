@@ -1,5 +1,6 @@
 // Looks at the clerk's solution with S, and copies it with c.
 import ./agenda { Draft, blank_draft }
+import ./moves { Look }
 import ./player { Game, bottom_row, first_floor_row, title_row }
 import ./samples { clerks_draft, win_with_41, win_with_43, written }
 
@@ -85,15 +86,6 @@ test "after a slip from W to S, the whip still leads to a win" {
   expect game.press("WWWWWWW\r").headline()
     == "You win! 8 of 9 promises kept, for 49 points, with 9 clues and 8 tips."
   expect game.app.work.draft == written("1 2+ 0 1+ 2 1 3++ 3++ 1++")
-}
-
-// The keys that show something, or close it. None is a move on any screen.
-table Look | key: Str {
-  solution | "S"
-  help     | "?"
-  enter    | "\r"
-  escape   | "\x1b"
-  nudge    | "w"
 }
 
 test "whatever I look at, the game goes on as if I hadn't" (
