@@ -277,6 +277,8 @@ pub fn App.ask_whip(edit self) {
   }
 
   (goal, clause) = @consult_whip() else return
+
+  // This leads from what `consult_whip` claims of the goal to what the player is told.
   proof the_goal_is_nearest(@puzzle, @work, goal)
   @point_at(clause, @visit.bill)
   @visit.remark = :nudge(goal.changes, goal.score)

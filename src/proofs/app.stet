@@ -33,6 +33,7 @@ proof fn one_change_nearer(puzzle: Puzzle, work: Work, goal: Route, id: ClauseId
   prove every rival: Draft {
     change_count(draft, rival) >= change_count(work.draft, rival) - 1
   } by {
+    // The lemma that was just used on the goal holds for any other draft too.
     route.one_change(work.draft, draft, id, rival)
   }
 
