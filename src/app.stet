@@ -29,15 +29,14 @@ pub type Visit {
 }
 
 pub type App {
-  // The session in play. Its number settles the next two.
+  // These five are about the session in play, whose number settles the next two.
   pub readonly number: u32,
   pub readonly puzzle: Puzzle,
   pub readonly best_possible: Int,
   pub readonly work: Work = Work {},
   pub readonly visit: Visit = Visit {},
 
-  // The rest is about the whole game.
-  // Each session's work as it was last left, by the session's number.
+  // The rest is about the whole game. This has each session's work as it was last left, by number.
   set_aside: PagedMap<Work> = PagedMap.new(),
   // Whether any session's draft has changed since the game began, even if that was undone.
   pub readonly has_drafted: Bool = false,
@@ -203,35 +202,30 @@ pub fn App.move_cursor(edit self, down: Int = 0, right: Int = 0) {
   )
 }
 
+// Where the clause under the cursor is, and how it's funded.
+pub fn App.placement(self) -> Placement { @work.draft[@visit.clause] }
+
 // The cursor follows the clause, so that the reasons on the screen are about its new bill.
 pub fn App.put_in(edit self, bill: BillId) {
   @point_at(@visit.clause, bill)
-  @place(Placement { ..@work.draft[@visit.clause], bill })
+  @place(Placement { ..@placement(), bill })
 }
 
-pub fn App.shelve(edit self) {
-  @place(Placement { ..@work.draft[@visit.clause], bill: none })
-}
+pub fn App.shelve(edit self) { @place(Placement { ..@placement(), bill: none }) }
 
 pub fn App.toggle(edit self) {
-  if @work.draft[@visit.clause].bill == some(@visit.bill) {
-    @shelve()
-  } else {
-    @put_in(@visit.bill)
-  }
+  if @placement().bill == some(@visit.bill) { @shelve() } else { @put_in(@visit.bill) }
 }
 
 pub fn App.fund_more(edit self) {
-  if agenda.more_than(@work.draft[@visit.clause].funding) is some(funding) { @fund(funding) }
+  if agenda.more_than(@placement().funding) is some(funding) { @fund(funding) }
 }
 
 pub fn App.fund_less(edit self) {
-  if agenda.less_than(@work.draft[@visit.clause].funding) is some(funding) { @fund(funding) }
+  if agenda.less_than(@placement().funding) is some(funding) { @fund(funding) }
 }
 
-fn App.fund(edit self, funding: Funding) {
-  @place(Placement { ..@work.draft[@visit.clause], funding })
-}
+fn App.fund(edit self, funding: Funding) { @place(Placement { ..@placement(), funding }) }
 
 // Places and funds the clause under the cursor as the solution does.
 pub fn App.ask_clerk(edit self) {

@@ -8,7 +8,8 @@ pub fn words(app: App, remark: Remark) -> Text {
   match remark {
     :nudge(changes, score) =>
       "Whip: {counted(changes)} would win with {score}. Look at the {title}, or press W."
-    :progress(changes_left) => "Whip: {title} to {destination(app.work.draft[app.visit.clause])}. {counted(changes_left)} to go."
+    :progress(changes_left) =>
+      "Whip: {title} to {destination(app.placement())}. {counted(changes_left)} to go."
     :nothing_better => "Whip: {app.best_possible} is the best possible."
   }
 }
