@@ -76,3 +76,23 @@ test "no keys make anything overflow the smallest screen" (number: u32, choices:
 test "the title bar is one solid band" {
   expect Game(7, blank_draft).press("").runs[title_row].all(run => run.style.reverse)
 }
+
+test "the example in README.md plays as it's shown" {
+  var game = Game(3, blank_draft)
+  votes = """
+      Faction   Seats   I   II   III   Their reasons on Bill I
+      Toads       34   ✓+2   ·    ·    Apiaries +2
+      Boots       22   ✓+1   ·    ·    Apiaries +1
+      Hats        17   ✗ 0   ·    ·    nothing in it for them
+      Wigs        14   ✗-1   ·    ·    Apiaries -1
+      Plows       12   veto  ·    ·    refuses Apiaries
+      Ayes (need 50)   ✓56  ✗ 0  ✗ 0   Bill I passes, 56 to 43
+
+     Apiaries (lean): takes effect, costs 2 and scores 5.
+    """
+  expect game.press("?\r1").whole.contains(votes)
+  expect game.press("+w").status_line()
+    == "Whip: 7 changes would win with 48. Look at the Bathhouses, or press W."
+  expect game.press("WWWWWWW\r").headline()
+    == "You win! 8 of 9 promises kept, for 48 points, with 7 tips."
+}
