@@ -359,7 +359,16 @@ fn App.place(edit self, placement: Placement) {
     @work.draft[id] == if id == @visit.clause { placement } else { (old @work.draft)[id] }
   }
 
-  claim if @work.draft != old @work.draft { @visit.remark is none }
+  claim if @work.draft != old @work.draft { @visit.remark is none and @has_drafted }
+
+  // The new draft becomes the best so far just if it beats the old one.
+  claim if beats(@puzzle, @work.draft, old @work.best) {
+    @work.best is some(best)
+      and best.draft == @work.draft
+      and best.score == hold_votes(@puzzle.session, @work.draft).score
+  } else {
+    @work.best == old @work.best
+  }
 
   var draft = copy @work.draft
   draft[@visit.clause] = placement
